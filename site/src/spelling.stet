@@ -1,0 +1,62 @@
+// What a sign can say, and where a word hides in a name.
+
+// A longer sign would be too small to read when all of it is in view.
+pub const max_letters = 24
+
+// Returns what the sign shop bends for a typed character, which is nothing if it has no such tube.
+fn bent(typed: Char) -> Text {
+  match typed {
+    'a'..='z' | 'A'..='Z' | '0'..='9' | '&' => "{typed}".lower_ascii()
+    '\'' | '’' => "'"
+    ' ' | '\t' | '\u{a0}' | '-' | '_' | '/' => " "
+    'à'..='å' | 'À'..='Å' => "a"
+    'è'..='ë' | 'È'..='Ë' => "e"
+    'ì'..='ï' | 'Ì'..='Ï' => "i"
+    'ò'..='ö' | 'Ò'..='Ö' | 'ø' | 'Ø' => "o"
+    'ù'..='ü' | 'Ù'..='Ü' => "u"
+    'ç' | 'Ç' => "c"
+    'ñ' | 'Ñ' => "n"
+    'ß' => "ss"
+    else => ""
+  }
+}
+
+// Returns typed text as a sign would have it: in lower case, with single spaces between its words.
+pub fn tidy(typed: Str) -> Text {
+  var text = ""
+  for character in typed.chars { text.add(bent(character)) }
+  text.words().list().join(" ")
+}
+
+// Lists the typed characters that `tidy` leaves out, once each.
+pub fn left_out(typed: Str) -> List<Text> {
+  var missing = List<Text>()
+  for character in typed.chars {
+    if bent(character).is_empty() and not missing.has("{character}") { missing.push("{character}") }
+  }
+
+  missing
+}
+
+pub fn letters_of(text: Str) -> List<u8> { text.bytes.filter(byte => byte != ' ') }
+
+// Says whether the places pick the word out of the name, from left to right.
+pub fn picks_out(places: [Int], word: [u8], name: [u8]) -> Bool {
+  places.size == word.size
+    and every i in 0..places.size { 0 <= places[i] < name.size and name[places[i]] == word[i] }
+    and every i in 1..places.size { places[i - 1] < places[i] }
+}
+
+// Finds the earliest places in the name that have the word's letters in order.
+pub fn find_places(word: [u8], name: [u8]) -> List<Int>? {
+  claim if result is some(found) { picks_out(found, word, name) }
+
+  var places = List<Int>()
+  for place, letter in name {
+    invariant places.size <= word.size and picks_out(places, word[..places.size], name[..place])
+
+    if word.get(places.size) == letter { places.push(place) }
+  }
+
+  if places.size == word.size { places } else { none }
+}
