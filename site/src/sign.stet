@@ -1,0 +1,60 @@
+// Lays a name out as a row of neon tubes.
+import ./alphabet
+import ./curves { flatten }
+import ./point { Point }
+import ./rail { Rail }
+import ./spelling { max_letters, tidy }
+
+const slant = 0.2
+const letter_gap = 18.0
+const word_gap = 84.0
+
+pub data Letter { character: u8, starts_word: Bool, tube: Frozen<Rail> }
+
+pub type Sign {
+  pub readonly name: Text,
+  pub readonly letters: List<Letter>,
+  pub readonly width: F64,
+}
+
+// Makes a sign of as much of the typed name as fits.
+pub fn Sign.new(typed: Str) -> Sign {
+  var sign = Sign { name: "", letters: [], width: 0.0 }
+  for word in tidy(typed).words() {
+    for i, character in word.bytes {
+      if sign.letters.size < max_letters { sign.add(character, i == 0) }
+    }
+  }
+
+  sign
+}
+
+fn Sign.add(edit self, character: u8, starts_word: Bool) {
+  pattern = alphabet.pattern(character) else panic("a tidy name has a pattern for each character")
+  if not @letters.is_empty() {
+    @width += if starts_word { word_gap } else { letter_gap }
+    if starts_word { @name.add(" ") }
+  }
+
+  tube = Rail(mounted(pattern.tube, @width), trim: mounted(pattern.trim, @width))
+  @letters.push(Letter { character, starts_word, tube: Frozen.of(tube) })
+  @name.push_char(Char(character))
+  @width += pattern.width
+}
+
+// Leans a pattern to the right, and moves it to its place on the sign.
+fn mounted(path: Str, left: F64) -> List<Point> {
+  flatten(path).map(point => Point { x: left + point.x + point.y * slant, y: -point.y })
+}
+
+pub fn Sign.characters(self) -> List<u8> { @letters.map(letter => letter.character) }
+
+// Returns what the sign says when only some of its letters are lit.
+pub fn Sign.reading(self, lit: [Bool]) -> Text {
+  var text = ""
+  for i, letter in @letters {
+    if lit[i] { text.push_char(Char(letter.character)) }
+  }
+
+  text
+}

@@ -1,0 +1,32 @@
+const characters = "abcdefghijklmnopqrstuvwxyz0123456789&'"
+
+test "a sign has a tube for each letter, and none for a space" {
+  sign = Sign(" El  Rey! ")
+  expect sign.name == "el rey"
+  expect sign.letters.map(letter => letter.starts_word) == [true, false, true, false, false]
+  expect sign.reading([true, false, false, true, true]) == "eey"
+}
+
+test "a long name is cut after 24 letters, with no space left hanging" {
+  expect Sign("abcdefghijkl mnopqrstuvwx yz").name == "abcdefghijkl mnopqrstuvwx"
+}
+
+test "anything that's typed makes a sign, which its own name makes again" (typed: Text) {
+  name = Sign(typed).name
+  expect Sign(name).name == name
+}
+
+test "no tube touches its neighbor" {
+  var touching = List<Text>()
+  for first in characters.chars {
+    for second in characters.chars {
+      sign = Sign("{first}{second}")
+      (left, right) = (sign.letters[0].tube, sign.letters[1].tube)
+      if (left.points + left.trim).any(point => right.is_within(10.0, point)) {
+        touching.push(sign.name)
+      }
+    }
+  }
+
+  expect touching == []
+}
