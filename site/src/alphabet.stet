@@ -36,7 +36,7 @@ pub fn pattern(character: u8) -> Pattern? {
     'i' => bend(68.0, "M 0 52 C 10 66 18 82 23 100 L 23 28 C 23 -8 54 -8 68 28", trim: dot)
     'j' => bend(
       64.0,
-      "M 0 52 C 10 66 18 82 23 100 L 23 -40 C 23 -106 -17 -102 -17 -70" + " C -17 -40 32 -18 64 28",
+      "M 0 52 C 10 66 18 82 23 100 L 23 -40 C 23 -106 -17 -102 -17 -70 C -17 -40 32 -18 64 28",
       trim: dot,
     )
     'k' => bend(
@@ -68,11 +68,11 @@ pub fn pattern(character: u8) -> Pattern? {
     )
     'q' => bend(
       124.0,
-      "{bowl} L 76 -58 C 76 -106 112 -98 112 -58 C 112 -30 98 -8 78 4" + " C 98 0 114 10 124 28",
+      "{bowl} L 76 -58 C 76 -106 112 -98 112 -58 C 112 -30 98 -8 78 4 C 98 0 114 10 124 28",
     )
     'r' => bend(
       100.0,
-      "M 0 82 C 12 108 28 104 28 76 L 28 0 C 30 60 46 102 70 102" + " C 70 78 88 74 100 88",
+      "M 0 82 C 12 108 28 104 28 76 L 28 0 C 30 60 46 102 70 102 C 70 78 88 74 100 88",
     )
     's' => bend(78.0, "M 72 80 C 70 108 16 106 16 76 C 16 50 72 54 72 24 C 72 -10 4 -8 0 24")
     't' => bend(
@@ -82,7 +82,7 @@ pub fn pattern(character: u8) -> Pattern? {
     )
     'u' => bend(
       130.0,
-      "M 0 72 L 16 100 L 16 34 C 16 -20 86 -18 88 100 L 88 28" + " C 88 -8 116 -8 130 28",
+      "M 0 72 L 16 100 L 16 34 C 16 -20 86 -18 88 100 L 88 28 C 88 -8 116 -8 130 28",
     )
     'v' => bend(
       122.0,

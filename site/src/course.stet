@@ -1,0 +1,41 @@
+// A course is a sign, the letters on it that have to survive, and the footholds around them.
+import ./point { Point }
+import ./rail { Rail }
+import ./sign { Sign }
+
+pub const star_radius = 80.0
+
+// The spark can't go further left than this, or further right than the star.
+pub const left_edge = -290.0
+
+// Each case has a position in the sign's letters, or in the course's brackets.
+pub type Foothold = letter(Int) | bracket(Int)
+
+// The spark starts on the first bracket.
+pub data Course { sign: Sign, needed: List<Bool>, brackets: List<Rail> }
+
+pub fn Course.new(take sign: Sign, needed_places: [Int]) -> Course {
+  needed = List.filled_by(sign.letters.size, place => needed_places.has(place))
+  Course { sign, needed, brackets: [bracket(Point { x: left_edge + 100.0, y: -110.0 }, 200.0)] }
+}
+
+pub fn bracket(center: Point, length: F64) -> Rail {
+  half = Point { x: length / 2.0 }
+  Rail([center - half, center + half])
+}
+
+// The run ends at a star, to the right of the last letter.
+pub fn Course.star(self) -> Point { Point { x: @sign.width + 190.0, y: -70.0 } }
+
+pub fn Course.rail(self, foothold: Foothold) -> read Rail {
+  match foothold {
+    :letter(place) => @sign.letters[place].tube.value
+    :bracket(place) => @brackets[place]
+  }
+}
+
+// Says whether two letters are side by side in one word.
+pub fn Course.are_joined(self, a: Int, b: Int) -> Bool {
+  later = max(a, b)
+  (a - b).abs() == 1 and later < @sign.letters.size and not @sign.letters[later].starts_word
+}

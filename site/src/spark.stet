@@ -1,0 +1,140 @@
+// How the spark moves in one tick. Speeds are in the sign's units a second.
+import ./course { Course, Foothold, left_edge, star_radius }
+import ./point { Point }
+
+pub const ticks_per_second = 60
+const tick = 1.0 / F64(ticks_per_second)
+
+// On a rail, push and drag balance at about 400, and gravity adds to that on the way down.
+const push = 880.0
+const rail_drag = 2.2
+const rail_gravity = 330.0
+const braking = 2600.0
+
+// A jump goes higher and further for the speed that's carried into it.
+const standing_jump = 610.0
+const lift_per_speed = 0.38
+const carried_speed = 0.88
+
+const gravity = 1450.0
+const air_push = 1100.0
+const air_speed = 180.0
+pub const air_drag = 5.0
+
+// This is slow enough that the spark can't pass through a tube between two ticks.
+const fastest_fall = 900.0
+const bottom_edge = 330.0
+
+pub table Steer | direction: Int {
+  back          | -1
+  still         | 0
+  forward       | 1
+}
+
+pub data Input { steer: Steer = :still, jumps: Bool = false }
+
+pub data Ride { foothold: Foothold, along: F64 = 0.0, speed: F64 = 0.0 }
+pub data Flight { position: Point, velocity: Point = Point {} }
+pub type Spark = riding(Ride) | flying(Flight) | fallen(Point) | home
+
+// Returns the place of the letter that supports the spark, if one does.
+pub fn Spark.letter(self) -> Int? {
+  :riding(ride) = self else return none
+  :letter(place) = ride.foothold else return none
+  place
+}
+
+pub fn Spark.position(self, course: Course) -> Point {
+  match self {
+    :riding(ride) => course.rail(ride.foothold).at(ride.along)
+    :flying(flight) => flight.position
+    :fallen(position) => position
+    :home => course.star()
+  }
+}
+
+pub fn Spark.next(self, input: Input, course: Course, lit: [Bool]) -> Spark {
+  claim if result.letter() is some(place) { @letter() == place or lit.get(place) == true }
+
+  match self {
+    :riding(ride) if input.jumps => :flying(ride.jump(course))
+    :riding(ride) => :riding(ride.next(input.steer, course, lit))
+    :flying(flight) => flight.next(input.steer, course).land(course, lit)
+    :fallen(_) | :home => self
+  }
+}
+
+fn Ride.jump(self, course: Course) -> Flight {
+  lift = standing_jump + @speed.abs() * lift_per_speed
+  Flight {
+    position: course.rail(@foothold).at(@along),
+    velocity: Point { x: @speed * carried_speed, y: -lift },
+  }
+}
+
+fn Ride.next(self, steer: Steer, course: Course, lit: [Bool]) -> Ride {
+  rail = course.rail(@foothold)
+  speed = rail_speed(@speed, steer, rail.slope(@along))
+  along = @along + speed * tick
+  if 0.0 <= along <= rail.length() { return Ride { ..self, along, speed } }
+
+  // The end of a rail holds the spark. Its speed takes a moment to drain, to forgive a late jump.
+  arc_across(@foothold, speed, course, lit)
+    else Ride { ..self, along: along.clamp(0.0, rail.length()), speed: speed * 0.9 }
+}
+
+fn rail_speed(speed: F64, steer: Steer, slope: F64) -> F64 {
+  direction = F64(steer.direction)
+  if steer == :still or speed * direction < 0.0 {
+    return speed - speed.clamp(-braking * tick, braking * tick)
+  }
+
+  speed + (direction * push + slope * rail_gravity - speed * rail_drag) * tick
+}
+
+// At the end of a tube, the spark arcs to the word's next letter, if that's lit and can be spared.
+fn arc_across(from: Foothold, speed: F64, course: Course, lit: [Bool]) -> Ride? {
+  :letter(place) = from else return none
+  neighbor = if speed > 0.0 { place + 1 } else { place - 1 }
+  if lit.get(neighbor) != true or course.needed[neighbor] { return none }
+  if not course.are_joined(place, neighbor) { return none }
+
+  along = if speed > 0.0 { 0.0 } else { course.rail(:letter(neighbor)).length() }
+  Ride { foothold: :letter(neighbor), along, speed }
+}
+
+fn Flight.next(self, steer: Steer, course: Course) -> Flight {
+  velocity = Point {
+    x: drift(@velocity.x, steer),
+    y: min(@velocity.y + gravity * tick, fastest_fall),
+  }
+
+  moved = @position + velocity * tick
+  Flight { position: Point { ..moved, x: moved.x.clamp(left_edge, course.star().x) }, velocity }
+}
+
+// Steering keeps the speed of a run-up, but can't add much of its own.
+fn drift(speed: F64, steer: Steer) -> F64 {
+  if steer == :still { return speed - speed * air_drag * tick }
+  direction = F64(steer.direction)
+  if speed * direction < air_speed { speed + direction * air_push * tick } else { speed }
+}
+
+// A lit tube catches the spark from any side, but a bracket only on the way down.
+fn Flight.land(self, course: Course, lit: [Bool]) -> Spark {
+  speed = @velocity.x
+  for place, letter in course.sign.letters {
+    if lit[place] and letter.tube.grip(@position) is some(along) {
+      return :riding(Ride { foothold: :letter(place), along, speed })
+    }
+  }
+
+  for place, bracket in course.brackets {
+    if @velocity.y > 0.0 and bracket.grip(@position) is some(along) {
+      return :riding(Ride { foothold: :bracket(place), along, speed })
+    }
+  }
+
+  if @position.distance(course.star()) <= star_radius { return :home }
+  if @position.y > bottom_edge { :fallen(@position) } else { :flying(self) }
+}
