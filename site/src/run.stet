@@ -1,0 +1,52 @@
+// One attempt at a course. This is the only code that can put a letter out.
+import ./course { Course }
+import ./spark { Input, Ride, Spark }
+
+pub type Run { pub readonly spark: Spark, pub readonly lit: List<Bool> }
+  // A dark letter never supports the spark.
+  claim if @spark.letter() is some(place) { @lit.get(place) == true }
+
+pub fn Run.new(course: Course) -> Run {
+  claim result.lit.size == course.sign.letters.size
+  claim every place in 0..result.lit.size { result.is_untouched(place) }
+
+  Run {
+    spark: :riding(Ride { foothold: :bracket(0), along: 16.0 }),
+    lit: List.filled(course.sign.letters.size, true),
+  }
+}
+
+pub fn Run.step(edit self, input: Input, course: Course) {
+  claim @lit.size == old @lit.size
+
+  // A letter goes dark when the spark leaves it, and at no other time.
+  claim every place in 0..@lit.size {
+    was_left = old @spark.letter() == place and @spark.letter() != place
+    @lit[place] == ((old @lit)[place] and not was_left)
+  }
+
+  // Nothing takes a touch back, so a letter that's lit at the end was never landed on.
+  claim every place in 0..@lit.size {
+    if @is_untouched(place) { (old self).is_untouched(place) }
+  }
+
+  // A stray key can't spoil a finished sign.
+  claim if old @is_over() { identical(self, old self) }
+
+  next = @spark.next(input, course, @lit)
+  if @spark.letter() is some(left) and next.letter() != left { @lit[left] = false }
+  @spark = next
+}
+
+pub fn Run.is_untouched(self, place: Int) -> Bool {
+  @lit.get(place) == true and @spark.letter() != place
+}
+
+pub fn Run.is_over(self) -> Bool { @spark is :home | :fallen(_) }
+
+// Plays a course from its start, with one input for each tick.
+pub fn replay(course: Course, inputs: [Input]) -> Run {
+  var run = Run(course)
+  for input in inputs { run.step(input, course) }
+  run
+}
