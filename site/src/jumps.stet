@@ -1,0 +1,91 @@
+// Searches for one jump, by playing it with the same rules that a person plays by.
+import ./course { Course, Foothold }
+import ./run { Run }
+import ./spark { Input, Spark, Steer, air_drag, ticks_per_second }
+
+// A jump only counts if it also works when it's this many ticks early or late.
+const leeway = 5
+
+// This is longer than any tube takes to run, or any jump to land.
+const patience = 4 * ticks_per_second
+
+pub type Goal = foothold(Foothold) | star
+
+fn Goal.is_met(self, spark: Spark) -> Bool {
+  match self {
+    :foothold(foothold) => spark is :riding(ride) and ride.foothold == foothold
+    :star => spark == :home
+  }
+}
+
+pub fn Goal.x(self, course: Course) -> F64 {
+  match self {
+    :foothold(foothold) => course.rail(foothold).bounds.center().x
+    :star => course.star().x
+  }
+}
+
+// Returns the inputs that take the spark from its foothold to the goal, in a single jump. It tries
+// running straight on, and then backing up for a longer run.
+pub fn find_jump(run: Run, goal: Goal, course: Course) -> List<Input>? {
+  if running_jump(run, goal, course) is some(inputs) { return inputs }
+
+  retreat = ride_to_end(run, :back, course)
+  jump = try running_jump(try retreat.last(), goal, course)
+  holding(:back, retreat.size - 1) + jump
+}
+
+// Returns the inputs that run off the end of a tube and arc to the goal, if that's where it leads.
+pub fn find_arc(run: Run, goal: Goal, course: Course) -> List<Input>? {
+  var moments = ride_to_end(run, :forward, course)
+  inputs = holding(:forward, moments.size)
+  var last = try moments.pop()
+  last.step(Input { steer: :forward }, course)
+  if goal.is_met(last.spark) { inputs } else { none }
+}
+
+fn holding(steer: Steer, ticks: Int) -> List<Input> { List.filled(ticks, Input { steer }) }
+
+// Lists the run as it is at each tick, until the spark stops at the end of its rail or leaves it.
+fn ride_to_end(start: Run, steer: Steer, course: Course) -> List<Run> {
+  var moments = List<Run>(), run = start
+  while moments.size < patience and run.spark is :riding(before) {
+    moments.push(run)
+    run.step(Input { steer }, course)
+    :riding(now) = run.spark else break
+    is_stuck = now.along == before.along and now.speed * F64(steer.direction) > 0.0
+    if now.foothold != before.foothold or is_stuck { break }
+  }
+
+  moments
+}
+
+fn running_jump(run: Run, goal: Goal, course: Course) -> List<Input>? {
+  run_up = ride_to_end(run, :forward, course)
+  var takeoff = leeway
+  while takeoff + leeway < run_up.size {
+    // Looking from the late side lets one miss rule out every takeoff near it.
+    window = run_up[takeoff - leeway..=takeoff + leeway]
+    miss = window.find_last_where(moment => fly(moment, goal, course) is none)
+      else return holding(:forward, takeoff) + (try fly(run_up[takeoff], goal, course))
+    takeoff += miss + 1
+  }
+
+  none
+}
+
+// Jumps, holds forward until the spark would drift to a stop over the goal, and lets go.
+fn fly(start: Run, goal: Goal, course: Course) -> List<Input>? {
+  var run = copy start
+  var inputs: List<Input> = [Input { steer: :forward, jumps: true }]
+  run.step(inputs[0], course)
+  goal_x = goal.x(course)
+  while inputs.size < patience and run.spark is :flying(flight) {
+    is_short = flight.position.x + flight.velocity.x / air_drag < goal_x
+    input = Input { steer: if is_short { :forward } else { :still } }
+    run.step(input, course)
+    inputs.push(input)
+  }
+
+  if goal.is_met(run.spark) { inputs } else { none }
+}
