@@ -20,7 +20,8 @@ fn Goal.is_met(self, spark: Spark) -> Bool {
 
 pub fn Goal.x(self, course: Course) -> F64 {
   match self {
-    :foothold(foothold) => course.rail(foothold).bounds.center().x
+    :foothold(:letter(place)) => course.sign.letters[place].middle
+    :foothold(:bracket(place)) => course.brackets[place].bounds.center().x
     :star => course.star().x
   }
 }

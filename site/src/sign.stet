@@ -9,7 +9,8 @@ const slant = 0.2
 const letter_gap = 18.0
 const word_gap = 84.0
 
-pub data Letter { character: u8, starts_word: Bool, tube: Frozen<Rail> }
+// `middle` is the x of the letter's body, since a tail such as j's hangs under its neighbor.
+pub data Letter { character: u8, starts_word: Bool, middle: F64, tube: Frozen<Rail> }
 
 pub type Sign {
   pub readonly name: Text,
@@ -37,7 +38,8 @@ fn Sign.add(edit self, character: u8, starts_word: Bool) {
   }
 
   tube = Rail(mounted(pattern.tube, @width), trim: mounted(pattern.trim, @width))
-  @letters.push(Letter { character, starts_word, tube: Frozen.of(tube) })
+  middle = @width + pattern.width / 2.0 + 70.0 * slant
+  @letters.push(Letter { character, starts_word, middle, tube: Frozen.of(tube) })
   @name.push_char(Char(character))
   @width += pattern.width
 }

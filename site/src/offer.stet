@@ -1,0 +1,44 @@
+// An Offer is a word that the page may offer. Only this file can make one.
+import ./course { Course }
+import ./route
+import ./run { Run, replay }
+import ./sign { Sign }
+import ./spark { Input }
+import ./spelling { find_places, letters_of, picks_out }
+
+pub type Refusal = empty | not_in_order | not_shorter | no_route
+
+pub type Offer {
+  pub readonly word: Text,
+  pub readonly places: List<Int>,
+  pub readonly course: Course,
+  pub readonly route: List<Input>,
+}
+  // The word's letters are in the name, in order.
+  claim picks_out(@places, letters_of(@word), @course.sign.characters())
+  claim 0 < @places.size < @course.sign.letters.size
+  // Playing the route burns every other letter, and ends at the star.
+  claim spares_only(@places, replay(@course, @route))
+
+fn spares_only(places: [Int], run: Run) -> Bool {
+  run.spark is :home and every place in 0..run.lit.size { run.lit[place] == places.has(place) }
+}
+
+pub fn Offer.find(sign: Sign, word: Str) -> Offer {
+  claim if succeeds {
+    result.word == word and result.course.sign.characters() == sign.characters()
+  }
+
+  places = find_places(letters_of(word), sign.characters()) else fail Refusal.not_in_order
+  if places.is_empty() { fail Refusal.empty }
+  if places.size >= sign.letters.size { fail Refusal.not_shorter }
+
+  var course = Course(sign, places)
+  plan = route.plan(course) else fail Refusal.no_route
+  course.brackets = plan.brackets
+  if not spares_only(places, replay(course, plan.inputs)) { fail Refusal.no_route }
+  Offer { word, places, course, route: plan.inputs }
+}
+
+// This leaves out the one that the spark starts on.
+pub fn Offer.added_brackets(self) -> Int { @course.brackets.size - 1 }
