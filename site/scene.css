@@ -1,0 +1,65 @@
+/* The styles of the SVG scene. */
+.scene {
+  --pink: #ff4f9e;
+  --blue: #27cdf5;
+  --gold: #ffc94d;
+  fill: none;
+  stroke-linecap: round;
+  stroke-linejoin: round;
+  background: #090a1f;
+  font-family: Futura, "Century Gothic", "Trebuchet MS", "Liberation Sans", sans-serif;
+}
+
+/* Neon */
+.halo { stroke: currentColor; }
+.gas { stroke: currentColor; stroke-width: 10; }
+.core { stroke: #fff; stroke-opacity: 0.88; stroke-width: 3.8; }
+.glass { stroke: #2f3048; stroke-width: 8; }
+.tube-shadow { stroke: #06060f; stroke-width: 9; }
+
+.letter { color: var(--blue); }
+.letter.needed { color: var(--pink); }
+.letter:not(.lit) .light { opacity: 0; animation: burn-out 0.3s linear; }
+
+@keyframes burn-out {
+  0% { opacity: 0.8; color: #ff9a3d; }
+  25% { opacity: 0.1; }
+  40% { opacity: 0.35; }
+  100% { opacity: 0; color: #ff3d1f; }
+}
+
+.star { color: var(--gold); opacity: 0.5; }
+.star.lit { opacity: 1; }
+
+/* Metalwork */
+.pole { stroke: #15122b; stroke-width: 36; stroke-linecap: butt; }
+.pole-shine { stroke: #54386b; stroke-width: 5; }
+.rim { stroke: #1f7480; stroke-width: 66; }
+.bulb-track { stroke: #591b33; stroke-width: 44; }
+.plaque { fill: #150f26; stroke: #1f7480; stroke-width: 9; }
+
+.vacancy {
+  fill: #ffb08a;
+  stroke: #ff4a2b55;
+  stroke-width: 12;
+  paint-order: stroke;
+  font-size: 62px;
+  text-anchor: middle;
+}
+
+/* Each bulb is a dash of no length, and every third one is bright. */
+.bulbs { stroke: #a8683c; stroke-width: 15; stroke-dasharray: 0 50; }
+.chasing { stroke: #ffe9b0; stroke-dasharray: 0 150; animation: chase 1.2s steps(3) infinite; }
+.bulb-glow { stroke: #ffb84d38; stroke-width: 34; }
+
+@keyframes chase {
+  to { stroke-dashoffset: -150; }
+}
+
+.ledge { stroke: #c3cbdb; stroke-width: 9; }
+.strut { stroke: #69728c; stroke-width: 5; }
+.bolt { fill: #c3cbdb; }
+
+@media (prefers-reduced-motion: reduce) {
+  .scene * { animation: none !important; }
+}

@@ -1,0 +1,36 @@
+// Draws the letters, from the very points that the spark runs along. Their colors are in scene.css.
+import ./point { Point }
+import ./sign { Letter }
+
+// A glow is a stack of faint strokes, since a blur filter is too slow under a moving camera.
+const halo_widths = [70, 56, 44, 34, 26, 20, 16, 13]
+
+pub fn path_through(points: [Point]) -> Text {
+  if points.is_empty() { return "" }
+  "M" + points.map(point => "{point.x.to_fixed(1)} {point.y.to_fixed(1)}").join("L")
+}
+
+pub view Glow(path: Str) {
+  for width in halo_widths {
+    <path class="halo" d={path} stroke-width={width} stroke-opacity={1.9 / F64(width)}/>
+  }
+  <path class="gas" d={path}/>
+  <path class="core" d={path}/>
+}
+
+// `place` sets the letter's flicker apart from its neighbors'.
+pub view Tube(letter: Letter, place: Int, is_lit: Bool, is_needed: Bool) {
+  live path = path_through(letter.tube.points) + path_through(letter.tube.trim)
+
+  <g
+    class="letter"
+    class.lit={is_lit}
+    class.needed={is_needed}
+    data-letter="{Char(letter.character)}"
+    style.--place={place}
+  >
+    <path class="tube-shadow" d={@path} transform="translate(5 7)"/>
+    <path class="glass" d={@path}/>
+    <g class="light"><Glow path={@path}/></g>
+  </g>
+}
