@@ -19,7 +19,7 @@
 
 .letter { color: var(--blue); }
 .letter.needed { color: var(--pink); }
-.letter:not(.lit) .light { opacity: 0; animation: burn-out 0.3s linear; }
+.letter:not(.lit) .glow { opacity: 0; animation: burn-out 0.3s linear; }
 
 @keyframes burn-out {
   0% { opacity: 0.8; color: #ff9a3d; }
@@ -59,6 +59,25 @@
 .ledge { stroke: #c3cbdb; stroke-width: 9; }
 .strut { stroke: #69728c; stroke-width: 5; }
 .bolt { fill: #c3cbdb; }
+
+/* The desert */
+.night-stars { stroke: #dcd8ff; stroke-opacity: 0.65; }
+.moon { fill: #fff1cf; }
+.mesas { fill: #3b1c4b; }
+.dunes { fill: #1d1230; }
+.cactus { stroke: #0e0b1d; }
+.road { fill: #0f0c1d; }
+.road-line { stroke: #8a6a38; stroke-width: 6; stroke-dasharray: 90 110; }
+.motel { fill: #110d22; }
+.eaves { stroke: #3fd6c5; stroke-width: 5; }
+.door { fill: #1d4553; }
+.window { fill: #231c3d; }
+.window.awake { fill: #f2b25c; }
+.car { fill: #236672; }
+.car-glass { fill: #120f26; }
+.chrome { stroke: #b9d4d9; stroke-width: 4; }
+.tail-light { stroke: #ff4a3d; stroke-width: 10; }
+.wheel { fill: #a9a6bd; stroke: #05040c; stroke-width: 15; }
 
 @media (prefers-reduced-motion: reduce) {
   .scene * { animation: none !important; }

@@ -2,6 +2,7 @@ import ./board { Board, Star }
 import ./camera
 import ./course { Course }
 import ./neon { Tube }
+import ./scenery { Desert }
 import ./sign { Sign }
 
 var name = "Golden Horse Motel"
@@ -17,6 +18,7 @@ view Page() {
       role="img"
       aria-label="A neon sign"
     >
+      <Desert middle={@course.sign.width / 2.0}/>
       <Board course={@course}/>
       <Star center={@course.star()} is_lit={false}/>
       for place, letter in @course.sign.letters key place {

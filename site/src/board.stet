@@ -8,8 +8,8 @@ import ./rail { Bounds }
 pub const ground = 640.0
 
 pub view Board(course: Course) {
-  live left = left_edge - 30.0
-  live right = course.star().x + 130.0
+  live left = left_edge - 50.0
+  live right = course.star().x + 160.0
   live middle = (@left + @right) / 2.0
   live outline =
     "M {@left + 20.0} -280 L {@right + 40.0} -350 L {@right - 40.0} 150 L {@left - 30.0} 150 Z"

@@ -31,6 +31,6 @@ pub view Tube(letter: Letter, place: Int, is_lit: Bool, is_needed: Bool) {
   >
     <path class="tube-shadow" d={@path} transform="translate(5 7)"/>
     <path class="glass" d={@path}/>
-    <g class="light"><Glow path={@path}/></g>
+    <g class="glow"><Glow path={@path}/></g>
   </g>
 }
