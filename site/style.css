@@ -33,3 +33,45 @@ h1 {
   padding: 1rem max(1rem, 50% - 36rem);
   border-top: 1px solid #2c2444;
 }
+
+.caption {
+  color: #b3a9cf;
+  font-size: 0.72rem;
+  font-weight: 600;
+  letter-spacing: 0.14em;
+  text-transform: uppercase;
+}
+
+.panel :is(input, button:not(.primary)) { border-color: #463c66; background: #17132b; }
+.panel button:not(.primary):hover { background: #282147; }
+
+/* Choosing a word */
+.menu-panel {
+  display: grid;
+  grid-template-columns: 19rem 1fr auto;
+  gap: 1rem 2rem;
+  align-items: start;
+}
+
+.name-field { display: grid; grid-template-columns: 1fr auto; gap: 0.4rem; }
+.name-field :is(label, small) { grid-column: 1 / -1; }
+.name-field input { min-width: 0; font-size: 1.05rem; }
+
+.words { grid-column: 2 / -1; display: flex; flex-wrap: wrap; gap: 0.4rem; }
+.words .caption { width: 100%; }
+.words input { flex: 1 1 8rem; width: 8rem; max-width: 14rem; border-radius: 2rem; }
+.word { border-radius: 2rem; font-size: 1rem; }
+
+.panel button[aria-pressed="true"] {
+  border-color: #ff4f9e;
+  background: #3a1232;
+  color: #ffd9ea;
+  box-shadow: 0 0 0.8rem #ff4f9e66;
+}
+
+.briefing { grid-column: 1 / 3; align-self: center; font-size: 1rem; }
+
+@media (width < 52rem) {
+  .menu-panel { grid-template-columns: 1fr; }
+  .words, .briefing { grid-column: auto; }
+}

@@ -23,6 +23,7 @@ pub view Tube(letter: Letter, place: Int, is_lit: Bool, is_needed: Bool) {
   live path = path_through(letter.tube.points) + path_through(letter.tube.trim)
 
   <g
+    id="letter-{place}"
     class="letter"
     class.lit={is_lit}
     class.needed={is_needed}

@@ -1,0 +1,76 @@
+// Keeps the name that's been typed, and the words that are on offer for it.
+import ./dictionary { hidden_words }
+import ./offer { Offer, Refusal }
+import ./sign { Sign }
+import ./spelling { tidy }
+
+const most_offers = 8
+
+const sample_names: List<Text> = [
+  "Golden Horse Motel", "Sea Mist Lodge", "Flamingo Court", "Starlite Motel", "Desert Palms Inn",
+  "Blue Swallow Motel", "Thunderbird Lodge", "Wagon Wheel Motor Inn", "Lost Dunes Motel",
+]
+
+type OwnMessage = blank | offered(Frozen<Offer>) | refused(Refusal)
+
+pub var typed_name = sample_names[0]
+pub var typed_message = ""
+pub var offers = List<Frozen<Offer>>()
+pub var is_searching = true
+var picked_word = "ghost"
+
+pub live sign = Sign(@typed_name)
+live own_message = try_message(@sign, @typed_message)
+pub live refusal: Refusal? = if @own_message is :refused(reason) { reason } else { none }
+
+// A message of the person's own comes before the words that the page found.
+pub live chosen: Frozen<Offer>? = match @own_message {
+  :blank => @offers.get(@offers.find_where(offer => offer.word == @picked_word) else 0)
+  :offered(offer) => offer
+  :refused(_) => none
+}
+
+fn try_message(on: Sign, typed: Str) -> OwnMessage {
+  if typed.is_blank() { return :blank }
+  found = Offer.find(on, tidy(typed)) catch reason { return :refused(reason) }
+  :offered(Frozen.of(found))
+}
+
+pub fn set_name(typed: Str) {
+  is_new_sign = Sign(typed).name != @sign.name
+  @typed_name = typed
+  if is_new_sign {
+    @typed_message = ""
+    find_offers()
+  }
+}
+
+pub fn next_sample() {
+  current = sample_names.find(@typed_name) else -1
+  set_name(sample_names[(current + 1) % sample_names.size])
+}
+
+pub fn set_message(typed: Str) { @typed_message = typed }
+
+pub fn pick(word: Str) {
+  @picked_word = word
+  @typed_message = ""
+}
+
+task find_first_offers { find_offers() }
+
+// This waits for a pause in the typing, and lets the page draw between one word and the next.
+action find_offers() {
+  restart if running
+
+  @offers = []
+  @is_searching = true
+  await sleep(200ms)
+  for word in hidden_words(@sign.name) {
+    if try_message(@sign, word) is :offered(found) { @offers.push(found) }
+    if @offers.size == most_offers { break }
+    await sleep(10ms)
+  }
+
+  @is_searching = false
+}

@@ -1,0 +1,107 @@
+// The controls for naming the motel and choosing a word.
+import icons { Icon }
+import ./menu
+import ./offer { Offer, Refusal }
+import ./spelling { left_out, letters_of, max_letters, tidy }
+
+table explain(refusal: Refusal) -> Str {
+  :empty        => "A message needs at least one letter."
+  :not_in_order => "Those letters aren't all in the name, in that order."
+  :not_shorter  => "Leave at least one letter to burn."
+  :no_route     => "No jumps were found that skip those letters. Try another message."
+}
+
+fn describe(offer: Offer) -> Text {
+  spare = offer.course.sign.letters.size - offer.places.size
+  brackets = offer.added_brackets()
+  help = if brackets == 0 {
+    ""
+  } else {
+    ", with {brackets.with_noun("bracket", "brackets")} to help"
+  }
+
+  "Burn out {spare.with_noun("blue letter", "blue letters")} and jump over"
+    + " {offer.places.size} pink{help}, to leave “{offer.word}”."
+}
+
+live name_warning = {
+  missing = left_out(menu.typed_name)
+  if letters_of(tidy(menu.typed_name)).size > max_letters {
+    "Only the first {max_letters} letters fit on the sign."
+  } else if not missing.is_empty() {
+    "The sign shop has no tube for {missing.join(" ")}"
+  } else {
+    ""
+  }
+}
+
+pub view MenuPanel() {
+  <form class="menu-panel">
+    <NameField/>
+    <Words/>
+    <p class="briefing" role="status"><Briefing/></p>
+  </form>
+}
+
+view NameField() {
+  <div class="name-field">
+    <label class="caption" for="name">"Motel name"</label>
+    <input
+      id="name"
+      autocomplete="off"
+      spellcheck="false"
+      value={menu.typed_name}
+      on.input={menu.set_name(value)}
+    />
+    <button
+      type="button"
+      aria-label="Try another motel"
+      title="Try another motel"
+      on.click={menu.next_sample()}
+    >
+      <Icon name={icons.shuffle}/>
+    </button>
+    if not @name_warning.is_empty() {
+      <small class="warning" role="alert">{@name_warning}</small>
+    }
+  </div>
+}
+
+view Words() {
+  <div class="words" role="group" aria-labelledby="words-caption">
+    <span class="caption" id="words-caption">"Hidden in it"</span>
+    for offer in menu.offers key offer.word {
+      <button
+        type="button"
+        class="word"
+        aria-pressed={menu.chosen?.word == offer.word}
+        on.click={menu.pick(offer.word)}
+      >
+        {offer.word}
+      </button>
+    }
+    <input
+      aria-label="Your own message"
+      placeholder="or your own…"
+      autocomplete="off"
+      spellcheck="false"
+      aria-invalid={menu.refusal is not none}
+      value={menu.typed_message}
+      on.input={menu.set_message(value)}
+    />
+  </div>
+}
+
+view Briefing() {
+  if menu.sign.letters.is_empty() {
+    "Type a motel's name to put it up in lights."
+  } else if menu.refusal is some(refusal) {
+    {explain(refusal)}
+  } else if menu.chosen is some(offer) {
+    {describe(offer.value)}
+  } else if menu.is_searching {
+    "Looking for words, and for jumps that spare them…"
+  } else {
+    "No words turned up. Add “Motel” or “Lodge”, or type a message of your own."
+  }
+}

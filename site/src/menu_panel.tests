@@ -1,0 +1,65 @@
+import test_tabs { css, open_tab, role, wait }
+import ./helpers { open_motel, status, tubes }
+
+with test_tabs
+
+test "the page opens on a lit sign, with a word ready to play" {
+  tab = open_tab("/")
+  wait(1s)
+  expect tubes(tab, ".lit") == "goldenhorsemotel"
+  expect tab.count(css(".word")) == 8
+  expect tubes(tab, ".needed") == "ghost"
+  expect status(tab)
+    == "Burn out 11 blue letters and jump over 5 pink, with 1 bracket to help, to leave “ghost”."
+  expect tab.count(css(".bracket")) == 2
+}
+
+test "a new name takes the old name's words away at once" {
+  tab = open_motel("Plant")
+  expect tab.texts(css(".word")) == ["plan", "pat", "pan", "ant"]
+  tab.type("Motel name", "Motel")
+  expect tab.count(css(".word")) == 0 and tubes(tab, ".needed") == ""
+  wait(1s)
+  expect tab.texts(css(".word")) == ["mote"] and tubes(tab, ".needed") == "mote"
+}
+
+test "typing in the middle of a search leaves none of its words behind" {
+  tab = open_motel("")
+  tab.type("Motel name", "Plant")
+  wait(215ms)
+  tab.type("Motel name", "Motel")
+  wait(1s)
+  expect tab.texts(css(".word")) == ["mote"]
+}
+
+test "a message of one's own has to be in order, and shorter" {
+  tab = open_motel("Plant")
+  tab.type("Your own message", "La T")
+  expect tubes(tab, ".needed") == "lat"
+  tab.type("Your own message", "tap")
+  expect status(tab) == "Those letters aren't all in the name, in that order."
+  expect tubes(tab, ".needed") == ""
+  tab.type("Your own message", "plant")
+  expect status(tab) == "Leave at least one letter to burn."
+  tab.click("ant")
+  expect tab.value("Your own message") == "" and tubes(tab, ".needed") == "ant"
+}
+
+test "an awkward name gets an explanation" {
+  tab = open_motel("")
+  expect status(tab) == "Type a motel's name to put it up in lights."
+  tab.type("Motel name", "Zq!")
+  wait(1s)
+  expect status(tab).starts_with("No words turned up.")
+  expect tab.is_visible("The sign shop has no tube for !")
+  tab.type("Motel name", "x".repeat(25))
+  expect tab.is_visible("Only the first 24 letters fit on the sign.")
+  tab.type("Motel name", "x".repeat(24))
+  expect tab.count(css(".warning")) == 0
+}
+
+test "the page has other motels to try" {
+  tab = open_tab("/")
+  tab.click("Try another motel")
+  expect tab.value("Motel name") == "Sea Mist Lodge" and tubes(tab, ".lit") == "seamistlodge"
+}
