@@ -34,8 +34,9 @@ pub fn Course.rail(self, foothold: Foothold) -> read Rail {
   }
 }
 
-// Says whether two letters are side by side in one word.
-pub fn Course.are_joined(self, a: Int, b: Int) -> Bool {
-  later = max(a, b)
-  (a - b).abs() == 1 and later < @sign.letters.size and not @sign.letters[later].starts_word
+// The spark arcs by itself to the next letter of the same word, if that's lit and can be spared.
+pub fn Course.can_arc(self, from: Int, neighbor: Int, lit: [Bool]) -> Bool {
+  lit.get(neighbor) == true
+    and not @needed[neighbor]
+    and not @sign.letters[max(from, neighbor)].starts_word
 }

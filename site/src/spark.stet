@@ -92,12 +92,10 @@ fn rail_speed(speed: F64, steer: Steer, slope: F64) -> F64 {
   speed + (direction * push + slope * rail_gravity - speed * rail_drag) * tick
 }
 
-// At the end of a tube, the spark arcs to the word's next letter, if that's lit and can be spared.
 fn arc_across(from: Foothold, speed: F64, course: Course, lit: [Bool]) -> Ride? {
   :letter(place) = from else return none
   neighbor = if speed > 0.0 { place + 1 } else { place - 1 }
-  if lit.get(neighbor) != true or course.needed[neighbor] { return none }
-  if not course.are_joined(place, neighbor) { return none }
+  if not course.can_arc(place, neighbor, lit) { return none }
 
   along = if speed > 0.0 { 0.0 } else { course.rail(:letter(neighbor)).length() }
   Ride { foothold: :letter(neighbor), along, speed }

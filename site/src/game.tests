@@ -1,0 +1,53 @@
+import ./jumps { Goal, find_jump }
+import ./sign { Sign }
+
+fn offer_of(name: Str, word: Str) -> Frozen<Offer> { Frozen.of(Offer.find(Sign(name), word)) }
+
+fn played(offer: Frozen<Offer>, inputs: [Input]) -> Game {
+  var game = Game(offer)
+  for input in inputs { game.advance(input, 0.5) }
+  game
+}
+
+test "the clock runs from the first move until the star" {
+  offer = offer_of("inn", "in")
+  idle = List.filled(30, Input {})
+  game = played(offer, idle + offer.route + idle)
+  expect game.outcome() == :won and game.left_to_burn() == 0
+  expect game.seconds == F64(offer.route.size) * 0.5
+}
+
+// Finds jumps from the start to each goal in turn.
+fn hops(offer: Frozen<Offer>, goals: [Goal]) -> List<Input> {
+  var inputs = List<Input>()
+  for goal in goals {
+    inputs += find_jump(played(offer, inputs).run, goal, offer.course) else panic("no jump")
+  }
+
+  inputs
+}
+
+const first = Goal.foothold(:letter(0))
+const second = Goal.foothold(:letter(1))
+const third = Goal.foothold(:letter(2))
+
+test "the survivors are judged by what they spell" {
+  (name, outcome) = each(("ee", Outcome.won), ("eo", Outcome.misspelled))
+  offer = offer_of(name, "e")
+  expect played(offer, hops(offer, [first])).situation() == :touched_needed
+  expect played(offer, hops(offer, [first, :star])).outcome() == outcome
+}
+
+test "a fall after the last spare letter still spells the word" {
+  offer = offer_of("o e", "e")
+  inputs = hops(offer, [first]) + List.filled(30, Input {}) + [Input { jumps: true }]
+  expect played(offer, inputs + List.filled(120, Input {})).outcome() == :spelled_but_fell
+}
+
+test "the game knows when to run on, when to jump, and when a letter was missed" {
+  offer = offer_of("lecx", "x")
+  expect played(offer, []).situation() == :waiting
+  expect played(offer, hops(offer, [first])).situation() == :running
+  expect played(offer, hops(offer, [first, second, third])).situation() == :must_jump
+  expect played(offer, hops(offer, [first, third])).situation() == :skipped_spare
+}
