@@ -28,8 +28,12 @@
   100% { opacity: 0; color: #ff3d1f; }
 }
 
-.star { color: var(--gold); opacity: 0.5; }
+.star { color: var(--gold); opacity: 0.7; }
 .star.lit { opacity: 1; }
+
+/* The spark */
+.trail { stroke: #ffc23d; stroke-opacity: 0.6; }
+.rays { stroke: #ffe9a0; stroke-width: 3; }
 
 /* Metalwork */
 .pole { stroke: #15122b; stroke-width: 36; stroke-linecap: butt; }
@@ -51,6 +55,10 @@
 .bulbs { stroke: #a8683c; stroke-width: 15; stroke-dasharray: 0 50; }
 .chasing { stroke: #ffe9b0; stroke-dasharray: 0 150; animation: chase 1.2s steps(3) infinite; }
 .bulb-glow { stroke: #ffb84d38; stroke-width: 34; }
+
+/* The bulbs go out during a run, when they'd be mistaken for the spark. */
+.running .bulbs { stroke: #6e3038; }
+.running .chasing { display: none; }
 
 @keyframes chase {
   to { stroke-dashoffset: -150; }

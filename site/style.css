@@ -15,9 +15,11 @@ main {
   display: flex;
   flex-direction: column;
   min-height: 100dvh;
+  background: #0b0917;
 }
 
 h1 {
+  z-index: 1;
   position: absolute;
   inset: 1rem auto auto 1.25rem;
   color: #ffe9b0;
@@ -27,12 +29,18 @@ h1 {
   text-shadow: 0 0 0.8em #ff8a3d;
 }
 
-.scene { flex: 1 1 0; width: 100%; min-height: 13rem; }
+#stage { position: relative; flex: 1; min-height: 13rem; outline: none; }
+.scene { position: absolute; width: 100%; height: 100%; }
 
 .panel {
+  display: grid;
+  align-items: center;
+  min-height: 9.5rem;
   padding: 1rem max(1rem, 50% - 36rem);
   border-top: 1px solid #2c2444;
 }
+
+.panel :is(p, h2, dl) { margin: 0; }
 
 .caption {
   color: #b3a9cf;
@@ -42,7 +50,7 @@ h1 {
   text-transform: uppercase;
 }
 
-.panel :is(input, button:not(.primary)) { border-color: #463c66; background: #17132b; }
+.panel :is(input, button:not(.primary)) { border: 1px solid #463c66; background: #17132b; }
 .panel button:not(.primary):hover { background: #282147; }
 
 /* Choosing a word */
@@ -71,7 +79,27 @@ h1 {
 
 .briefing { grid-column: 1 / 3; align-self: center; font-size: 1rem; }
 
+.actions { display: flex; flex-wrap: wrap; gap: 0.5rem; justify-content: end; align-items: center; }
+.actions button { min-height: 2.6rem; }
+.panel .primary { background: #ffc94d; color: #241500; font-weight: 700; }
+.panel kbd { border-color: currentColor; background: none; color: inherit; opacity: 0.65; }
+
+/* Playing */
+.play-panel { display: grid; grid-template-columns: 1fr auto; gap: 0.8rem 2rem; align-items: center; }
+.score { display: flex; gap: 2rem; }
+.score dd { margin: 0; font-size: 1.6rem; line-height: 1.2; font-variant-numeric: tabular-nums; }
+.target, .result-panel h2 { color: #ffd9ea; text-shadow: 0 0 0.6em #ff4f9e; overflow-wrap: anywhere; }
+.advice { grid-area: 2 / 1; font-size: 1rem; }
+.play-panel .actions { grid-area: 2 / 2; }
+
+.result-panel { display: flex; flex-wrap: wrap; gap: 1rem 2rem; align-items: center; }
+.result-panel .actions { flex: 1 1 auto; }
+.result-panel h2 { font-size: 1.7rem; }
+.result-panel p { margin-top: 0.3rem; font-size: 1rem; }
+
 @media (width < 52rem) {
-  .menu-panel { grid-template-columns: 1fr; }
-  .words, .briefing { grid-column: auto; }
+  .menu-panel, .play-panel { grid-template-columns: 1fr; }
+  .words, .briefing, .advice, .play-panel .actions { grid-area: auto; }
+  .actions button { flex: 1 1 auto; }
+  .advice { min-height: 2lh; }
 }

@@ -12,7 +12,7 @@ pub view Board(course: Course) {
   live right = course.star().x + 160.0
   live middle = (@left + @right) / 2.0
   live outline =
-    "M {@left + 20.0} -280 L {@right + 40.0} -350 L {@right - 40.0} 150 L {@left - 30.0} 150 Z"
+    "M {@left + 20.0} -320 L {@right + 40.0} -390 L {@right - 40.0} 150 L {@left - 30.0} 150 Z"
 
   <linearGradient id="enamel" x2="0" y2="1">
     <stop offset="0" stop-color="#10202f"/>
@@ -41,9 +41,9 @@ view Bracket(bounds: Bounds) {
   live half = (bounds.right - bounds.left) / 2.0
 
   <g class="bracket" transform="translate({bounds.center().x} {bounds.top + 8.0})">
-    <path class="strut" d="M {16.0 - @half} 0 L 0 22 L {@half - 16.0} 0"/>
+    <path class="strut" d="M {16.0 - @half} 0 L 0 16 L {@half - 16.0} 0"/>
     <path class="ledge" d="M {-@half} 0 H {@half}"/>
-    <circle class="bolt" cy="22" r="5"/>
+    <circle class="bolt" cy="16" r="5"/>
   </g>
 }
 

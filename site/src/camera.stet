@@ -12,3 +12,10 @@ pub fn whole_sign(course: Course) -> Frame {
 pub fn Frame.view_box(self) -> Text {
   [@left, @top, @width, @height].map(number => number.to_fixed(1)).join(" ")
 }
+
+// Frames the spark, with room to see where it's going. A zoom below 1 is partway to the whole sign.
+pub fn following(x: F64, zoom: F64, course: Course) -> Frame {
+  close_up = Frame { left: x - 180.0, top: -490.0, width: 880.0, height: 730.0 }
+  eased = zoom * zoom * (3.0 - 2.0 * zoom)
+  whole_sign(course) * (1.0 - eased) + close_up * eased
+}

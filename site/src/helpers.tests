@@ -1,4 +1,5 @@
 import test_tabs { BrowserTab, css, open_tab, role, wait }
+import ./point { Point }
 
 pub fn open_motel(name: Str) -> BrowserTab {
   tab = open_tab("/")
@@ -19,3 +20,35 @@ pub fn tubes(tab: BrowserTab, selector: Str) -> Text {
 }
 
 pub fn status(tab: BrowserTab) -> Text { tab.texts(css(".panel [role=status]")).join(" ") }
+
+pub fn start_game(name: Str, message: Str) -> BrowserTab {
+  tab = open_motel(name)
+  tab.type("Your own message", message)
+  tab.click("Light the spark")
+  tab
+}
+
+pub fn spark_at(tab: BrowserTab) -> Point {
+  transform = tab.attribute(css("#spark"), "transform") else panic("the spark has no position")
+  numbers = transform.replace("translate(", "").replace(")", "")
+  [x, y] = numbers.words().list().filter_map(number => number.to_float())
+    else panic("expected two numbers")
+  Point { x, y }
+}
+
+// Runs to a high point, jumps, lets go of the arrow on passing x, and waits for the landing.
+pub fn jump_past(tab: BrowserTab, x: F64) {
+  tab.key_down("right")
+  wait(500ms)
+  for _ in 0..50 {
+    if spark_at(tab).y > -80.0 { wait(20ms) }
+  }
+
+  tab.press("space")
+  for _ in 0..100 {
+    if tab.count(css("#spark")) == 1 and spark_at(tab).x < x { wait(20ms) }
+  }
+
+  tab.key_up("right")
+  wait(1500ms)
+}

@@ -2,6 +2,7 @@
 import icons { Icon }
 import ./menu
 import ./offer { Offer, Refusal }
+import ./play
 import ./spelling { left_out, letters_of, max_letters, tidy }
 
 table explain(refusal: Refusal) -> Str {
@@ -36,10 +37,15 @@ live name_warning = {
 }
 
 pub view MenuPanel() {
-  <form class="menu-panel">
+  <form class="menu-panel" on.submit={if menu.chosen is some(offer) { play.start(offer) }}>
     <NameField/>
     <Words/>
     <p class="briefing" role="status"><Briefing/></p>
+    <div class="actions">
+      <button class="primary" disabled={menu.chosen is none}>
+        <Icon name={icons.zap}/>"Light the spark"
+      </button>
+    </div>
   </form>
 }
 

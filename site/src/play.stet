@@ -1,0 +1,83 @@
+// Keeps the game that's being played, and moves it and the camera on with each frame.
+import ./controls
+import ./game { Game }
+import ./offer { Offer }
+import ./point { Point }
+import ./spark { ticks_per_second }
+
+const zoom_seconds = 0.8
+const camera_stiffness = 3.0
+
+pub var game: Game? = none
+
+// Frames fall between ticks, so the spark is drawn between its last two positions.
+pub var spark_position = Point {}
+
+// The camera trails the spark. Its zoom goes from 0, for the whole sign, to 1.
+pub var camera_x = 0.0
+pub var zoom = 0.0
+
+pub live is_running = @game is some(game) and not game.run.is_over()
+live wanted_zoom = if @is_running { 1.0 } else { 0.0 }
+
+pub fn start(offer: Frozen<Offer>) {
+  fresh = Game(offer)
+  @spark_position = fresh.trail[0]
+  if @zoom == 0.0 { @camera_x = @spark_position.x }
+  @game = fresh
+  controls.release_all()
+
+  // Otherwise the space bar would press whichever button started the game.
+  Window.focus("stage")
+}
+
+pub fn start_over() {
+  if @game?.offer is some(offer) { start(offer) }
+}
+
+pub fn leave() { @game = none }
+
+// A hidden tab gets no frames, so a long gap between two counts as a short one.
+fn seconds_between(last_frame: F64, frame: F64) -> F64 { min(frame - last_frame, 100.0) / 1000.0 }
+
+task run_ticks {
+  run while @is_running
+
+  var last_frame = await Window.next_frame(), unspent = 0.0
+  loop {
+    frame = await Window.next_frame()
+    seconds = seconds_between(last_frame, frame)
+    last_frame = frame
+    unspent = spend(unspent + seconds)
+    @camera_x += (@spark_position.x - @camera_x) * camera_stiffness * seconds
+  }
+}
+
+// Plays as many whole ticks as fit in some seconds, and returns the time that's left over.
+fn spend(seconds: F64) -> F64 {
+  tick_seconds = 1.0 / F64(ticks_per_second)
+  var unspent = seconds
+  if edit @game is some(game) {
+    while unspent >= tick_seconds {
+      game.advance(controls.take_input(), tick_seconds)
+      unspent -= tick_seconds
+    }
+
+    @spark_position = game.trail[1].toward(game.trail[0], unspent / tick_seconds)
+  }
+
+  unspent
+}
+
+task zoom_camera {
+  run while @zoom != @wanted_zoom
+
+  var last_frame = await Window.next_frame()
+  if Window.matches_media("(prefers-reduced-motion: reduce)") { @zoom = @wanted_zoom }
+  loop {
+    frame = await Window.next_frame()
+    change = seconds_between(last_frame, frame) / zoom_seconds
+    last_frame = frame
+    @zoom = @wanted_zoom.clamp(@zoom - change, @zoom + change)
+  }
+}

@@ -1,0 +1,104 @@
+import test_tabs { css, wait }
+import ./helpers { jump_past, open_motel, spark_at, start_game, status, tubes }
+
+with test_tabs
+
+test "a person burns a sign down to its message with the keys" {
+  tab = start_game("Mam", "a")
+  wait(5s)
+  expect tab.texts(css(".score dd")) == ["a", "2", "0.0"]
+  began = Clock.now()
+  jump_past(tab, 50.0)
+  expect 0.0 < spark_at(tab).x < 188.0 and tubes(tab, ".lit") == "mam"
+  shown = tab.texts(css("#clock"))[0].to_float() else panic("the clock isn't a number")
+  expect (shown - F64((Clock.now() - began).ms()) / 1000.0).abs() < 0.1
+
+  jump_past(tab, 340.0)
+  expect tubes(tab, ".lit") == "am"
+  jump_past(tab, 900.0)
+  expect tubes(tab, ".lit") == "a" and tab.count(css(".star.lit")) == 1
+  expect tab.is_visible("The sign says “a”") and status(tab).starts_with("You burned it out in")
+}
+
+test "the spark falls through the letter that it left, and starting over relights it" {
+  tab = start_game("Mo a", "a")
+  jump_past(tab, 50.0)
+  tab.press("space")
+  wait(200ms)
+  expect tubes(tab, ".lit") == "oa" and tab.texts(css("#to-burn")) == ["1"]
+  wait(2s)
+  expect tab.is_visible("The spark fell") and tab.count(css(".star.lit")) == 0
+  tab.press("r")
+  expect tubes(tab, ".lit") == "moa" and tab.texts(css(".score dd")) == ["a", "2", "0.0"]
+}
+
+test "landing on a pink letter loses it, and the sign says something else" {
+  tab = start_game("Ns", "n")
+  jump_past(tab, 0.0)
+  expect status(tab).starts_with("That pink letter is lost.")
+  jump_past(tab, 500.0)
+  expect tab.is_visible("The sign says “s”") and status(tab) == "You were going for “n”."
+}
+
+test "a jump key that's held down doesn't jump again" {
+  tab = start_game("Ma", "a")
+  tab.key_down("space")
+  wait(300ms)
+  expect spark_at(tab).y < -200.0
+  wait(1s)
+  tab.key_repeat("space")
+  wait(300ms)
+  expect spark_at(tab).y == -110.0
+}
+
+test "letting go of one arrow leaves the other held" {
+  tab = start_game("Ma", "a")
+  tab.key_down("right")
+  tab.key_down("left")
+  wait(1s)
+  expect spark_at(tab).x == -290.0
+  tab.key_up("left")
+  wait(2s)
+  expect spark_at(tab).x == -94.0
+}
+
+test "leaving the window lets go of the keys" {
+  tab = start_game("Ma", "a")
+  tab.key_down("right")
+  wait(200ms)
+  tab.hide()
+  tab.show()
+  wait(2s)
+  expect -274.0 < spark_at(tab).x < -200.0
+}
+
+test "the spark runs as far on a slow screen as on a fast one" {
+  tab = start_game("Ma", "a")
+  tab.set_frame_rate(each(30, 60, 144))
+  wait(1s)
+  tab.key_down("right")
+  wait(500ms)
+
+  // From a stand, 400 × (t - (1 - e^(-2.2 t)) / 2.2) is 79 after half a second.
+  expect (spark_at(tab).x - (-274.0 + 79.0)).abs() < 10.0
+}
+
+test "Escape goes back to the menu in the middle of a jump, where the game's keys do nothing" {
+  tab = start_game("Ma", "a")
+  jump_past(tab, 50.0)
+  tab.press("space")
+  wait(100ms)
+  tab.press("escape")
+  tab.press("r")
+  expect tab.value("Motel name") == "Ma" and tubes(tab, ".lit") == "ma"
+  expect tab.count(css("#spark")) == 0
+}
+
+test "there's nothing to play until a word has a route" {
+  tab = open_motel("Plant")
+  tab.type("Motel name", "Motel")
+  expect tab.is_disabled("Light the spark")
+  wait(1s)
+  tab.press_in("Motel name", "enter")
+  expect tab.texts(css(".target")) == ["mote"]
+}

@@ -1,0 +1,36 @@
+// What's under the sign while the spark is running.
+import icons { Icon }
+import ./game { Game, Situation }
+import ./play
+
+table advice(situation: Situation) -> Str {
+  :waiting        => "Run right and jump. Land on blue letters, and never on pink."
+  :running        => "Keep running. The spark arcs to the next blue letter by itself."
+  :must_jump      => "Jump from here. Speed and height carry you further."
+  :in_the_air     => "Steer in the air, or let go to drop."
+  :touched_needed => "That pink letter is lost. Start over, or see what else you can spell."
+  :skipped_spare  => "There's a blue letter still lit behind you."
+}
+
+pub view PlayPanel(game: Game) {
+  <div class="play-panel">
+    <dl class="score">
+      <div><dt class="caption">"Spell"</dt><dd class="target">{game.offer.word}</dd></div>
+      <div><dt class="caption">"To burn"</dt><dd id="to-burn">{game.left_to_burn()}</dd></div>
+      <div><dt class="caption">"Seconds"</dt><dd id="clock">{game.seconds.to_fixed(1)}</dd></div>
+    </dl>
+    <p class="advice" role="status">{advice(game.situation())}</p>
+    <div class="actions">
+      <StartOver/>
+      <button on.click={play.leave()}>"Change the sign"</button>
+    </div>
+  </div>
+}
+
+pub view StartOver(is_primary: Bool = false) {
+  <button class.primary={is_primary} aria-label="Start over" on.click={play.start_over()}>
+    <Icon name={icons.rotate_ccw}/>
+    "Start over"
+    <kbd>"R"</kbd>
+  </button>
+}

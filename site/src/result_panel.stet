@@ -1,0 +1,35 @@
+// What's under the sign once a run is over.
+import ./game { Game, Outcome }
+import ./play
+import ./play_panel { StartOver }
+
+fn headline(game: Game, outcome: Outcome) -> Text {
+  match outcome {
+    :won | :spelled_but_fell => "The sign says “{game.offer.word}”"
+    :misspelled if game.reading().is_empty() => "Lights out"
+    :misspelled => "The sign says “{game.reading()}”"
+    :fell => "The spark fell"
+  }
+}
+
+fn verdict(game: Game, outcome: Outcome) -> Text {
+  match outcome {
+    :won => "You burned it out in {game.seconds.to_fixed(1)} seconds."
+    :spelled_but_fell => "That's the word, but the spark fell. Reach the star to set a time."
+    :misspelled => "You were going for “{game.offer.word}”."
+    :fell => "A dark letter won't hold it. Let go of the arrow over a lit one to drop onto it."
+  }
+}
+
+pub view ResultPanel(game: Game, outcome: Outcome) {
+  <div class="result-panel">
+    <div>
+      <h2>{headline(game, outcome)}</h2>
+      <p role="status">{verdict(game, outcome)}</p>
+    </div>
+    <div class="actions">
+      <StartOver is_primary={outcome != :won}/>
+      <button on.click={play.leave()}>"Change the sign"</button>
+    </div>
+  </div>
+}

@@ -1,0 +1,29 @@
+// Draws the spark.
+import ./game { Game }
+import ./neon { path_through }
+import ./point { Point }
+
+pub view Sparkle(game: Game, position: Point) {
+  // Shorter, wider strokes lie on top of longer ones, so that the trail tapers.
+  for share in 1..=4 {
+    <path
+      class="trail"
+      stroke-width={share * 3}
+      d={path_through([position] + game.trail[1..game.trail.size / share])}
+    />
+  }
+  <g id="spark" transform="translate({position.x.to_fixed(1)} {position.y.to_fixed(1)})">
+    <radialGradient id="spark-light">
+      <stop offset="0" stop-color="#ffd45e" stop-opacity="0.95"/>
+      <stop offset="0.3" stop-color="#ff9a2e" stop-opacity="0.45"/>
+      <stop offset="1" stop-color="#ff7a1f" stop-opacity="0"/>
+    </radialGradient>
+    <circle r="58" fill="url(#spark-light)"/>
+    <path
+      class="rays"
+      transform="rotate({game.ticks * 7})"
+      d="M -23 0 H 23 M 0 -23 V 23 M -12 -12 L 12 12 M -12 12 L 12 -12"
+    />
+    <circle r="9" fill="#fffdf0"/>
+  </g>
+}
