@@ -35,6 +35,12 @@
 .trail { stroke: #ffc23d; stroke-opacity: 0.6; }
 .rays { stroke: #ffe9a0; stroke-width: 3; }
 
+.aim { color: #8b87a8; stroke: currentColor; stroke-width: 6; stroke-dasharray: 0 17; }
+.aim[data-landing="safe"] { color: #8dff9c; }
+.aim[data-landing="on_needed"] { color: #ff6a4d; }
+.aim circle, .aim .cross { stroke-width: 4; stroke-dasharray: none; }
+.aim circle { fill: #090a1fb0; }
+
 /* Metalwork */
 .pole { stroke: #15122b; stroke-width: 36; stroke-linecap: butt; }
 .pole-shine { stroke: #54386b; stroke-width: 5; }

@@ -1,5 +1,6 @@
 // A game in which a spark runs along a motel's neon sign, and burns it down to a hidden word.
 import ./camera
+import ./controls
 import ./course { Course }
 import ./keys
 import ./menu
@@ -8,7 +9,7 @@ import ./play
 import ./play_panel { PlayPanel }
 import ./result_panel { ResultPanel }
 import ./scene { Scene }
-import ./sparkle { Sparkle }
+import ./sparkle { AimLine, Sparkle }
 
 live offer = play.game?.offer else menu.chosen
 live course = @offer?.course else Course(menu.sign, [])
@@ -36,6 +37,7 @@ view Stage() {
     frame={camera.following(play.camera_x, play.zoom, @course)}
   >
     if play.is_running and play.game is some(game) {
+      if game.situation() != :running { <AimLine game={game} steer={controls.steer}/> }
       <Sparkle game={game} position={play.spark_position}/>
     }
   </Scene>

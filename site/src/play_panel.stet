@@ -6,7 +6,7 @@ import ./play
 table advice(situation: Situation) -> Str {
   :waiting        => "Run right and jump. Land on blue letters, and never on pink."
   :running        => "Keep running. The spark arcs to the next blue letter by itself."
-  :must_jump      => "Jump from here. Speed and height carry you further."
+  :must_jump      => "Jump when the dotted line is green. Speed and height carry you further."
   :in_the_air     => "Steer in the air, or let go to drop."
   :touched_needed => "That pink letter is lost. Start over, or see what else you can spell."
   :skipped_spare  => "There's a blue letter still lit behind you."

@@ -1,7 +1,9 @@
-// Draws the spark.
+// Draws the spark, and where it would land.
+import ./aim { aim }
 import ./game { Game }
 import ./neon { path_through }
 import ./point { Point }
+import ./spark { Steer }
 
 pub view Sparkle(game: Game, position: Point) {
   // Shorter, wider strokes lie on top of longer ones, so that the trail tapers.
@@ -25,5 +27,21 @@ pub view Sparkle(game: Game, position: Point) {
       d="M -23 0 H 23 M 0 -23 V 23 M -12 -12 L 12 12 M -12 12 L 12 -12"
     />
     <circle r="9" fill="#fffdf0"/>
+  </g>
+}
+
+// A spark at rest shows the jump that it would make to the right.
+pub view AimLine(game: Game, steer: Steer) {
+  live way = if steer == :still and game.run.spark is :riding(_) { Steer.forward } else { steer }
+  live jump = aim(game.run, @way, game.offer.course)
+
+  <g class="aim" data-landing={@jump.landing.name}>
+    <path d={path_through(@jump.path.reversed())}/>
+    if @jump.path.last() is some(end) {
+      <circle cx={end.x} cy={end.y} r="17"/>
+      if @jump.landing == :on_needed {
+        <path class="cross" d="M {end.x} {end.y} m -8 -8 l 16 16 m 0 -16 l -16 16"/>
+      }
+    }
   </g>
 }

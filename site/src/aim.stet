@@ -1,0 +1,25 @@
+// Works out where a jump is going, so that the player can see it.
+import ./course { Course }
+import ./point { Point }
+import ./run { Run }
+import ./spark { Input, Spark, Steer }
+
+pub type Landing = safe | on_needed | nowhere
+
+// The path has a point for each tick.
+pub data Aim { path: List<Point>, landing: Landing }
+
+// Follows the spark if it jumps now, or flies on, and is steered the same way until it comes down.
+pub fn aim(from: Run, steer: Steer, course: Course) -> Aim {
+  var run = copy from, path = List<Point>()
+  loop {
+    run.step(Input { steer, jumps: true }, course)
+    path.push(run.spark.position(course))
+    if run.spark is not :flying(_) { return Aim { path, landing: landing_of(run.spark, course) } }
+  }
+}
+
+fn landing_of(spark: Spark, course: Course) -> Landing {
+  if spark is :fallen(_) { return :nowhere }
+  if spark.letter() is some(place) and course.needed[place] { :on_needed } else { :safe }
+}

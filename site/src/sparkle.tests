@@ -1,0 +1,40 @@
+import test_tabs { BrowserTab, css, wait }
+import ./helpers { jump_past, spark_at, start_game, status }
+
+with test_tabs
+
+fn mark(tab: BrowserTab, name: Str) -> F64 {
+  tab.attribute(css(".aim circle"), name)?.to_float() else panic("the aim has no mark")
+}
+
+test "the spark comes down where the aim says, and its color tells what's there" {
+  (message, landing) = each(("s", "safe"), ("n", "on_needed"))
+  tab = start_game("Ns", message)
+  tab.key_down("right")
+  wait(2s)
+  expect tab.attribute(css(".aim"), "data-landing") == landing
+  (x, y) = (mark(tab, "cx"), mark(tab, "cy"))
+  tab.press("space")
+  wait(100ms)
+  while status(tab).starts_with("Steer in the air") { wait(5ms) }
+  expect (spark_at(tab).x - x).hypot(spark_at(tab).y - y) < 30.0
+}
+
+test "the aim warns of a jump into nothing" {
+  tab = start_game("Ns", "s")
+  jump_past(tab, 0.0)
+  tab.key_down("right")
+  wait(3s)
+  tab.key_up("right")
+  tab.press("space")
+  tab.key_down("left")
+  wait(100ms)
+  expect tab.attribute(css(".aim"), "data-landing") == "nowhere"
+}
+
+test "there's no aim where the spark can just keep running" {
+  tab = start_game("Nos", "s")
+  expect tab.count(css(".aim")) == 1
+  jump_past(tab, 0.0)
+  expect tab.count(css(".aim")) == 0
+}
