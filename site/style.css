@@ -92,6 +92,10 @@ h1 {
 .advice { grid-area: 2 / 1; font-size: 1rem; }
 .play-panel .actions { grid-area: 2 / 2; }
 
+.pad { grid-area: 1 / 2; display: flex; gap: 0.5rem; }
+.pad button { width: 4.5rem; height: 3rem; touch-action: none; -webkit-user-select: none; user-select: none; }
+.pad .jump { flex: 1; }
+
 .result-panel { display: flex; flex-wrap: wrap; gap: 1rem 2rem; align-items: center; }
 .result-panel .actions { flex: 1 1 auto; }
 .result-panel h2 { font-size: 1.7rem; }
@@ -99,7 +103,27 @@ h1 {
 
 @media (width < 52rem) {
   .menu-panel, .play-panel { grid-template-columns: 1fr; }
-  .words, .briefing, .advice, .play-panel .actions { grid-area: auto; }
+  .words, .briefing, .advice, .pad, .play-panel .actions { grid-area: auto; }
+  .pad button { width: 5rem; height: 4.5rem; }
+  .pad .jump { margin-left: 1.5rem; }
   .actions button { flex: 1 1 auto; }
   .advice { min-height: 2lh; }
+}
+
+/* A phone on its side keeps its height for the sign. */
+@media (height < 30rem) and (orientation: landscape) {
+  #stage { min-height: 10rem; }
+  .panel { min-height: 0; padding-block: 0.5rem; }
+  .play-panel { grid-template-columns: auto 1fr; gap: 0.4rem 1rem; }
+  .score { gap: 1rem; }
+  .score dd { font-size: 1.1rem; }
+  .advice { position: absolute; grid-area: auto; inset: 2.6rem 1.25rem auto; }
+  .play-panel .actions { grid-area: 1 / 2; }
+  .pad { grid-area: 2 / 1 / 3 / 3; }
+  .pad button { width: 6rem; height: 3.4rem; }
+  .pad .jump { flex: 0 0 12rem; margin-left: auto; }
+}
+
+@media (pointer: coarse), (width < 30rem) {
+  .panel kbd { display: none; }
 }

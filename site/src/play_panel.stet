@@ -1,6 +1,7 @@
 // What's under the sign while the spark is running.
 import icons { Icon }
 import ./game { Game, Situation }
+import ./pad { Pad }
 import ./play
 
 table advice(situation: Situation) -> Str {
@@ -24,6 +25,7 @@ pub view PlayPanel(game: Game) {
       <StartOver/>
       <button on.click={play.leave()}>"Change the sign"</button>
     </div>
+    <Pad/>
   </div>
 }
 

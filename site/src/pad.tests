@@ -1,0 +1,42 @@
+import test_tabs { css, wait }
+import ./helpers { spark_at, start_game }
+
+with test_tabs
+
+test "one thumb runs while the other jumps" {
+  tab = start_game("Mam", "a")
+  tab.finger_down("Run on", 10.0, 10.0)
+  wait(700ms)
+  tab.finger_down("Jump", 10.0, 10.0, finger: 2)
+  tab.finger_up(finger: 2)
+  wait(600ms)
+  expect spark_at(tab).x > 0.0 and spark_at(tab).y < -200.0
+}
+
+test "a touch that's canceled stops the spark" {
+  tab = start_game("Mam", "a")
+  tab.finger_down("Run on", 10.0, 10.0)
+  wait(200ms)
+  tab.cancel_touch()
+  wait(2s)
+  expect -274.0 < spark_at(tab).x < -200.0
+}
+
+test "a press that slides off its button still ends" {
+  tab = start_game("Mam", "a")
+  tab.point_at("Run on", 10.0, 10.0)
+  tab.pointer_down()
+  wait(200ms)
+  tab.point_at(css("#stage"), 50.0, 100.0)
+  tab.pointer_up()
+  wait(2s)
+  expect -274.0 < spark_at(tab).x < -200.0
+}
+
+test "the sign and the controls fit on a phone, either way up" {
+  (width, height) = each((360, 640), (740, 360))
+  tab = start_game("Golden Horse Motel", "ghost")
+  tab.resize(width, height)
+  expect not tab.overflows_horizontally(css("html"))
+  expect tab.bounding_box(css("main")).height <= F64(height)
+}
