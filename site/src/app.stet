@@ -37,7 +37,7 @@ view Stage() {
     frame={camera.following(play.camera_x, play.zoom, @course)}
   >
     if play.is_running and play.game is some(game) {
-      if game.situation() != :running { <AimLine game={game} steer={controls.steer}/> }
+      if play.driver == :player and game.situation() != :running { <AimLine game={game} steer={controls.steer}/> }
       <Sparkle game={game} position={play.spark_position}/>
     }
   </Scene>

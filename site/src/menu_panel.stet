@@ -36,12 +36,20 @@ live name_warning = {
   }
 }
 
+fn start(driver: play.Driver) {
+  if menu.chosen is some(offer) { play.start(offer, driven_by: driver) }
+}
+
 pub view MenuPanel() {
-  <form class="menu-panel" on.submit={if menu.chosen is some(offer) { play.start(offer) }}>
+  <form class="menu-panel" on.submit={start(:player)}>
     <NameField/>
     <Words/>
     <p class="briefing" role="status"><Briefing/></p>
     <div class="actions">
+      <button type="button" disabled={menu.chosen is none} on.click={start(:page)}>
+        <Icon name={icons.play}/>
+        "Show me"
+      </button>
       <button class="primary" disabled={menu.chosen is none}>
         <Icon name={icons.zap}/>"Light the spark"
       </button>

@@ -3,7 +3,7 @@ import ./course { Course }
 import ./route
 import ./run { Run, replay }
 import ./sign { Sign }
-import ./spark { Input }
+import ./spark { Input, ticks_per_second }
 import ./spelling { find_places, letters_of, picks_out }
 
 pub type Refusal = empty | not_in_order | not_shorter | no_route
@@ -42,3 +42,5 @@ pub fn Offer.find(sign: Sign, word: Str) -> Offer {
 
 // This leaves out the one that the spark starts on.
 pub fn Offer.added_brackets(self) -> Int { @course.brackets.size - 1 }
+
+pub fn Offer.route_seconds(self) -> F64 { F64(@route.size) / F64(ticks_per_second) }

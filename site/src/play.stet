@@ -8,7 +8,10 @@ import ./spark { ticks_per_second }
 const zoom_seconds = 0.8
 const camera_stiffness = 3.0
 
+pub type Driver = player | page
+
 pub var game: Game? = none
+pub var driver = Driver.player
 
 // Frames fall between ticks, so the spark is drawn between its last two positions.
 pub var spark_position = Point {}
@@ -20,11 +23,12 @@ pub var zoom = 0.0
 pub live is_running = @game is some(game) and not game.run.is_over()
 live wanted_zoom = if @is_running { 1.0 } else { 0.0 }
 
-pub fn start(offer: Frozen<Offer>) {
+pub fn start(offer: Frozen<Offer>, driven_by: Driver = :player) {
   fresh = Game(offer)
   @spark_position = fresh.trail[0]
   if @zoom == 0.0 { @camera_x = @spark_position.x }
   @game = fresh
+  @driver = driven_by
   controls.release_all()
 
   // Otherwise the space bar would press whichever button started the game.
@@ -58,8 +62,13 @@ fn spend(seconds: F64) -> F64 {
   tick_seconds = 1.0 / F64(ticks_per_second)
   var unspent = seconds
   if edit @game is some(game) {
-    while unspent >= tick_seconds {
-      game.advance(controls.take_input(), tick_seconds)
+    while unspent >= tick_seconds and not game.run.is_over() {
+      input = match @driver {
+        :player => controls.take_input()
+        :page => game.offer.route[game.ticks]
+      }
+
+      game.advance(input, tick_seconds)
       unspent -= tick_seconds
     }
 

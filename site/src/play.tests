@@ -102,3 +102,31 @@ test "there's nothing to play until a word has a route" {
   tab.press_in("Motel name", "enter")
   expect tab.texts(css(".target")) == ["mote"]
 }
+
+test "the page can show the way to each word that it offers" {
+  set_time_limit(120s)
+  tab = open_motel("Sea Mist Lodge")
+  tab.set_frame_rate(10)
+  words = tab.texts(css(".word"))
+  expect words.size == 8
+  for word in words {
+    tab.click(word)
+    tab.click("Show me")
+    wait(25s)
+    expect tubes(tab, ".lit") == word and tab.is_visible("The sign says “{word}”")
+    tab.click("Change the sign")
+  }
+}
+
+test "keys don't disturb the page's run, but the player can take a turn" {
+  tab = open_motel("Motel")
+  tab.click("Show me")
+  tab.key_down("left")
+  tab.press("space")
+  wait(10s)
+  tab.key_up("left")
+  expect tubes(tab, ".lit") == "mote" and status(tab).starts_with("The page took")
+  tab.click("My turn")
+  wait(2s)
+  expect tubes(tab, ".lit") == "motel" and spark_at(tab).x == -274.0
+}

@@ -20,19 +20,30 @@ pub view PlayPanel(game: Game) {
       <div><dt class="caption">"To burn"</dt><dd id="to-burn">{game.left_to_burn()}</dd></div>
       <div><dt class="caption">"Seconds"</dt><dd id="clock">{game.seconds.to_fixed(1)}</dd></div>
     </dl>
-    <p class="advice" role="status">{advice(game.situation())}</p>
+    <p class="advice" role="status">
+      match play.driver {
+        :player => "{advice(game.situation())}"
+        :page => "These are the jumps that the page found."
+      }
+    </p>
     <div class="actions">
       <StartOver/>
       <button on.click={play.leave()}>"Change the sign"</button>
     </div>
-    <Pad/>
+    if play.driver == :player { <Pad/> }
   </div>
 }
 
 pub view StartOver(is_primary: Bool = false) {
-  <button class.primary={is_primary} aria-label="Start over" on.click={play.start_over()}>
+  live label = if play.driver == :page { "My turn" } else { "Start over" }
+
+  <button
+    class.primary={is_primary or play.driver == :page}
+    aria-label={@label}
+    on.click={play.start_over()}
+  >
     <Icon name={icons.rotate_ccw}/>
-    "Start over"
+    {@label}
     <kbd>"R"</kbd>
   </button>
 }

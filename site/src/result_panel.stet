@@ -13,8 +13,10 @@ fn headline(game: Game, outcome: Outcome) -> Text {
 }
 
 fn verdict(game: Game, outcome: Outcome) -> Text {
+  page_time = game.offer.route_seconds().to_fixed(1)
   match outcome {
-    :won => "You burned it out in {game.seconds.to_fixed(1)} seconds."
+    :won if play.driver == :page => "The page took {page_time} seconds. Can you beat that?"
+    :won => "You burned it out in {game.seconds.to_fixed(1)} seconds. The page takes {page_time}."
     :spelled_but_fell => "That's the word, but the spark fell. Reach the star to set a time."
     :misspelled => "You were going for “{game.offer.word}”."
     :fell => "A dark letter won't hold it. Let go of the arrow over a lit one to drop onto it."
@@ -29,6 +31,9 @@ pub view ResultPanel(game: Game, outcome: Outcome) {
     </div>
     <div class="actions">
       <StartOver is_primary={outcome != :won}/>
+      if outcome != :won {
+        <button on.click={play.start(game.offer, driven_by: :page)}>"Show me"</button>
+      }
       <button on.click={play.leave()}>"Change the sign"</button>
     </div>
   </div>
