@@ -79,11 +79,11 @@ fn spend(seconds: F64) -> F64 {
 }
 
 task zoom_camera {
-  run while @zoom != @wanted_zoom
+  restart on @wanted_zoom
 
   var last_frame = await Window.next_frame()
   if Window.matches_media("(prefers-reduced-motion: reduce)") { @zoom = @wanted_zoom }
-  loop {
+  while @zoom != @wanted_zoom {
     frame = await Window.next_frame()
     change = seconds_between(last_frame, frame) / zoom_seconds
     last_frame = frame
