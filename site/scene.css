@@ -1,4 +1,4 @@
-/* The styles of the SVG scene. */
+/* The styles of the SVG scene. A saved picture has a copy of this file inside it. */
 .scene {
   --pink: #ff4f9e;
   --blue: #27cdf5;
@@ -27,6 +27,31 @@
   40% { opacity: 0.35; }
   100% { opacity: 0; color: #ff3d1f; }
 }
+
+/* On a finished sign, each survivor stutters now and then, at a pace of its own. */
+.finished .lit .glow {
+  animation: flicker calc(3.4s + var(--place) * 0.23s) calc(var(--place) * -1.7s) step-end infinite;
+}
+
+@keyframes flicker {
+  0%, 82%, 93% { opacity: 1; }
+  80% { opacity: 0.45; }
+  88% { opacity: 0.25; }
+  90% { opacity: 0.7; }
+}
+
+/* A friend sees the whole name first, and then watches it burn down from left to right. */
+.received .letter:not(.lit) .glow {
+  animation: retell 0.5s calc(1s + var(--place) * 0.14s) backwards;
+}
+
+@keyframes retell {
+  0% { opacity: 1; }
+  30% { opacity: 0.2; }
+  45% { opacity: 0.8; color: #ff9a3d; }
+}
+
+.finished .bracket { opacity: 0.2; }
 
 .star { color: var(--gold); opacity: 0.7; }
 .star.lit { opacity: 1; }

@@ -53,6 +53,8 @@ h1 {
 .panel :is(input, button:not(.primary)) { border: 1px solid #463c66; background: #17132b; }
 .panel button:not(.primary):hover { background: #282147; }
 
+.toasts { --toasts-inset: 4rem 1rem auto auto; overflow-wrap: anywhere; }
+
 /* Choosing a word */
 .menu-panel {
   display: grid;

@@ -1,4 +1,6 @@
 // A game in which a spark runs along a motel's neon sign, and burns it down to a hidden word.
+import site
+import widgets/toasts
 import ./camera
 import ./controls
 import ./course { Course }
@@ -7,25 +9,39 @@ import ./menu
 import ./menu_panel { MenuPanel }
 import ./play
 import ./play_panel { PlayPanel }
+import ./postcard_panel { PostcardPanel }
 import ./result_panel { ResultPanel }
 import ./scene { Scene }
+import ./sharing
 import ./sparkle { AimLine, Sparkle }
 
+const config = site.Config { base: "./" }
+
 live offer = play.game?.offer else menu.chosen
-live course = @offer?.course else Course(menu.sign, [])
-live lit = play.game?.run.lit else @course.needed.map(_ => true)
+live course = sharing.received?.course() else @offer?.course else Course(menu.sign, [])
+live lit = sharing.received?.lit else play.game?.run.lit else @course.needed.map(_ => true)
 live outcome = play.game?.outcome()
+
+// The browser's Back button can return to a friend's sign in the middle of a game.
+task make_way_for_postcard {
+  run while sharing.received is not none
+
+  play.leave()
+}
 
 view Page() {
   <main
     class="dark"
     class.running={play.is_running}
+    class.finished={@outcome is not none or sharing.received is not none}
+    class.received={sharing.received is not none}
     on.keydown={keys.press(event)}
     on.keyup={keys.release(event)}
   >
     <h1>"Last Letters Burning"</h1>
     <div id="stage" tabindex="-1"><Stage/></div>
     <section class="panel"><Panel/></section>
+    <toasts.ToastList/>
   </main>
 }
 
@@ -33,18 +49,22 @@ view Stage() {
   <Scene
     course={@course}
     lit={@lit}
-    is_star_lit={@outcome is some(:won | :misspelled)}
+    is_star_lit={@outcome is some(:won | :misspelled) or sharing.received is not none}
     frame={camera.following(play.camera_x, play.zoom, @course)}
   >
     if play.is_running and play.game is some(game) {
-      if play.driver == :player and game.situation() != :running { <AimLine game={game} steer={controls.steer}/> }
+      if play.driver == :player and game.situation() != :running {
+        <AimLine game={game} steer={controls.steer}/>
+      }
       <Sparkle game={game} position={play.spark_position}/>
     }
   </Scene>
 }
 
 view Panel() {
-  if play.game is some(game) {
+  if sharing.received is some(card) {
+    <PostcardPanel card={card}/>
+  } else if play.game is some(game) {
     if @outcome is some(outcome) {
       <ResultPanel game={game} outcome={outcome}/>
     } else {

@@ -1,7 +1,10 @@
 // What's under the sign once a run is over.
+import icons { Icon }
 import ./game { Game, Outcome }
 import ./play
 import ./play_panel { StartOver }
+import ./postcard { Postcard }
+import ./sharing
 
 fn headline(game: Game, outcome: Outcome) -> Text {
   match outcome {
@@ -30,6 +33,12 @@ pub view ResultPanel(game: Game, outcome: Outcome) {
       <p role="status">{verdict(game, outcome)}</p>
     </div>
     <div class="actions">
+      if outcome != :fell {
+        <ShareButtons
+          card={Postcard(game.offer.course.sign, game.run.lit, game.offer.word)}
+          is_primary={outcome == :won and play.driver == :player}
+        />
+      }
       <StartOver is_primary={outcome != :won}/>
       if outcome != :won {
         <button on.click={play.start(game.offer, driven_by: :page)}>"Show me"</button>
@@ -37,4 +46,11 @@ pub view ResultPanel(game: Game, outcome: Outcome) {
       <button on.click={play.leave()}>"Change the sign"</button>
     </div>
   </div>
+}
+
+view ShareButtons(card: Postcard, is_primary: Bool) {
+  <button class.primary={is_primary} on.click={sharing.copy_link(card)}>
+    <Icon name={icons.link}/>"Copy link"
+  </button>
+  <button on.click={sharing.save_picture(card)}><Icon name={icons.download}/>"Save picture"</button>
 }

@@ -1,0 +1,47 @@
+// A postcard is a burned sign, in a form that fits in a link.
+import url
+import ./course { Course }
+import ./sign { Sign }
+import ./spelling { letters_of, tidy }
+
+pub type Postcard {
+  pub readonly sign: Sign,
+  pub readonly lit: List<Bool>,
+  pub readonly message: Text,
+}
+  claim @lit.size == @sign.letters.size
+  // A link can space out what the lit letters spell, but can't make the page say anything else.
+  claim @message == @sign.reading(@lit) or letters_of(@message) == @sign.reading(@lit).bytes
+
+// The wording is used only if the lit letters spell it.
+pub fn Postcard.new(take sign: Sign, take lit: List<Bool>, wording: Str) -> Postcard {
+  require lit.size == sign.letters.size
+
+  reading = sign.reading(lit)
+  Postcard {
+    message: if letters_of(wording) == reading.bytes { wording } else { reading },
+    sign,
+    lit,
+  }
+}
+
+pub fn Postcard.query(self) -> Text {
+  var query = ""
+  url.add_param(edit query, "name", @sign.name)
+  url.add_param(edit query, "lit", @lit.map(is_lit => if is_lit { "1" } else { "0" }).join(""))
+  url.add_param(edit query, "says", @message)
+  query
+}
+
+pub fn Postcard.from_query(query: Str) -> Postcard? {
+  sign = Sign(try url.find_param(query, "name"))
+  switches = try url.find_param(query, "lit")
+  if sign.letters.is_empty() or switches.size != sign.letters.size { return none }
+  if not switches.bytes.all(switch => switch is '0' | '1') { return none }
+
+  lit = switches.bytes.map(switch => switch == '1')
+  Postcard(sign, lit, tidy(url.find_param(query, "says") else ""))
+}
+
+// On a postcard, every survivor is drawn as a needed letter.
+pub fn Postcard.course(self) -> Course { Course { sign: @sign, needed: @lit, brackets: [] } }

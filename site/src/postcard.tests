@@ -1,0 +1,13 @@
+test "a postcard comes back from its link as it was" {
+  card = Postcard(Sign("B&B's Inn"), [true, true, false, false, false, true, false, false], "b & i")
+  expect card.query() == "name=b%26b%27s+inn&lit=11000100&says=b+%26+i"
+  back = Postcard.from_query(card.query()) else panic("the link wasn't read")
+  expect (back.sign.name, back.lit, back.message) == (card.sign.name, card.lit, "b & i")
+}
+
+expect Postcard.from_query("name=motel&lit=10110&says=hello")?.message == "mte"
+
+test "a damaged link is refused" {
+  query = each("", "name=inn", "name=inn&lit=10", "name=inn&lit=1x1", "name=%FF&lit=", "lit=1")
+  expect Postcard.from_query(query) is none
+}

@@ -1,0 +1,21 @@
+// What's under a sign that a friend has sent.
+import icons { Icon }
+import ./postcard { Postcard }
+import ./sharing
+
+pub view PostcardPanel(card: Postcard) {
+  <div class="result-panel">
+    <div>
+      <h2>
+        if card.message.is_empty() { "Lights out" } else { "The sign says “{card.message}”" }
+      </h2>
+      <p role="status">"It said “{card.sign.name}”, until someone ran a spark along it."</p>
+    </div>
+    <div class="actions">
+      <button class="primary" on.click={sharing.take_up(card)}>
+        <Icon name={icons.zap}/>"Try this sign"
+      </button>
+      <button on.click={sharing.put_away()}>"Make your own"</button>
+    </div>
+  </div>
+}

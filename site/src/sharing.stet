@@ -1,0 +1,54 @@
+// Sends a burned sign to a friend, and receives one.
+import browser
+import router
+import url
+import widgets/toasts
+import ./camera
+import ./menu
+import ./postcard { Postcard }
+
+const scene_styles: Str = embed "../scene.css"
+
+live query: Text = url.parse(router.url)?.query else ""
+pub live received = Postcard.from_query(@query)
+
+task report_damaged_link {
+  if router.query("name") is not none and @received is none {
+    toasts.show("That link is damaged, so here's a fresh sign.", kind: :warning)
+  }
+}
+
+pub fn put_away() { router.push("./") }
+
+// Sets the menu to the sign that a friend sent.
+pub fn take_up(card: Postcard) {
+  menu.set_name(card.sign.name)
+  menu.set_message(card.message)
+  put_away()
+}
+
+pub action copy_link(card: Postcard) {
+  skip if running
+
+  link = "{window.location.origin}{window.location.pathname}?{card.query()}"
+  if await Clipboard.write(link) {
+    toasts.show("The link is copied. Send it to a friend.", kind: :success)
+  } else {
+    toasts.show("This browser wouldn't copy it, so here's the link: {link}", duration: 0s)
+  }
+}
+
+// The file is the scene as it's drawn, with its styles, so it flickers wherever it's opened.
+pub fn save_picture(card: Postcard) {
+  scene = document.get_element_by_id("scene") else panic("the scene is always drawn")
+  frame = camera.whole_sign(card.course()).view_box()
+  picture = """
+    <svg xmlns="http://www.w3.org/2000/svg" class="scene finished" viewBox="{frame}" preserveAspectRatio="xMidYMax meet">
+    <style>{scene_styles}</style>
+    {scene.inner_html}
+    </svg>
+    """
+  Files.download(
+    Files.from_bytes("{card.sign.name.replace(" ", "-")}.svg", "image/svg+xml", picture)
+  )
+}
