@@ -18,16 +18,30 @@ main {
   background: #0b0917;
 }
 
-h1 {
-  z-index: 1;
+.masthead {
   position: absolute;
-  inset: 1rem auto auto 1.25rem;
+  inset: 1rem 1rem auto 1.25rem;
+  z-index: 1;
+  display: flex;
+  gap: 1rem;
+  align-items: start;
+  justify-content: space-between;
+}
+
+h1 {
   color: #ffe9b0;
-  font-size: 0.95rem;
-  letter-spacing: 0.22em;
+  font-size: clamp(0.85rem, 3.4vw, 1.3rem);
+  letter-spacing: 0.18em;
   text-transform: uppercase;
   text-shadow: 0 0 0.8em #ff8a3d;
 }
+
+.masthead p { color: #cfc7ea; font-size: 0.95rem; }
+.running .masthead p { display: none; }
+
+.options { display: flex; gap: 0.4rem; }
+.options button { border: 1px solid #463c66; background: #17132b; color: #b3a9cf; }
+.options [aria-pressed="true"] { color: #ffc94d; border-color: #ffc94d88; }
 
 #stage { position: relative; flex: 1; min-height: 13rem; outline: none; }
 .scene { position: absolute; width: 100%; height: 100%; }

@@ -7,6 +7,7 @@ import ./course { Course }
 import ./keys
 import ./menu
 import ./menu_panel { MenuPanel }
+import ./options { Options }
 import ./play
 import ./play_panel { PlayPanel }
 import ./postcard_panel { PostcardPanel }
@@ -38,7 +39,13 @@ view Page() {
     on.keydown={keys.press(event)}
     on.keyup={keys.release(event)}
   >
-    <h1>"Last Letters Burning"</h1>
+    <header class="masthead">
+      <hgroup>
+        <h1>"Last Letters Burning"</h1>
+        <p>"Run a spark along the neon. Every letter it leaves goes dark for good."</p>
+      </hgroup>
+      <Options/>
+    </header>
     <div id="stage" tabindex="-1"><Stage/></div>
     <section class="panel"><Panel/></section>
     <toasts.ToastList/>

@@ -2,7 +2,9 @@
 import ./controls
 import ./game { Game }
 import ./offer { Offer }
+import ./options
 import ./point { Point }
+import ./sounds
 import ./spark { ticks_per_second }
 
 const zoom_seconds = 0.8
@@ -30,6 +32,7 @@ pub fn start(offer: Frozen<Offer>, driven_by: Driver = :player) {
   @game = fresh
   @driver = driven_by
   controls.release_all()
+  sounds.wake()
 
   // Otherwise the space bar would press whichever button started the game.
   Window.focus("stage")
@@ -59,7 +62,7 @@ task run_ticks {
 
 // Plays as many whole ticks as fit in some seconds, and returns the time that's left over.
 fn spend(seconds: F64) -> F64 {
-  tick_seconds = 1.0 / F64(ticks_per_second)
+  tick_seconds = (if options.is_slow { 2.0 } else { 1.0 }) / F64(ticks_per_second)
   var unspent = seconds
   if edit @game is some(game) {
     while unspent >= tick_seconds and not game.run.is_over() {
@@ -68,7 +71,9 @@ fn spend(seconds: F64) -> F64 {
         :page => game.offer.route[game.ticks]
       }
 
+      before = game.run.spark
       game.advance(input, tick_seconds)
+      sounds.follow(before, game.run.spark)
       unspent -= tick_seconds
     }
 
