@@ -1,8 +1,10 @@
 import test_tabs { BrowserTab, css, open_tab, role, wait }
 import ./point { Point }
 
+// The sound is turned off, since it would move every test to Chromium.
 pub fn open_motel(name: Str) -> BrowserTab {
   tab = open_tab("/")
+  tab.click("Sound")
   tab.type("Motel name", name)
   wait(1s)
   tab

@@ -1,5 +1,5 @@
 import test_tabs { css, open_tab, wait }
-import ./helpers { spark_at, start_game }
+import ./helpers { open_motel, spark_at, start_game }
 
 with test_tabs
 
@@ -22,4 +22,13 @@ test "the switches are remembered" {
   tab.reload()
   expect tab.attribute("Sound", "aria-pressed") == "false"
   expect tab.attribute("Slow motion", "aria-pressed") == "true"
+}
+
+test "sound can be turned on in the middle of a run" {
+  tab = open_motel("Motel")
+  tab.click("Show me")
+  tab.click("Sound")
+  tab.set_frame_rate(10)
+  wait(10s)
+  expect tab.is_visible("The sign says “mote”")
 }

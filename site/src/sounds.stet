@@ -10,6 +10,7 @@ const scale = [0, 2, 4, 7, 9]
 var audio: AudioContext? = none
 
 pub fn wake() {
+  if not options.has_sound { return }
   if @audio is none and window.supports("AudioContext") { @audio = AudioContext() }
 }
 
@@ -19,7 +20,9 @@ pub fn follow(before: Spark, now: Spark) {
     (_, :fallen(_)) => tone(220.0, 0.2, 0.6)
     (:riding(_), :flying(_)) => tone(260.0, 2.6, 0.16)
     (:flying(_), :riding(_)) if now.letter() is none => tone(150.0, 0.7, 0.1)
-    else => if now.letter() is some(place) and before.letter() != place { tone(note(place), 1.0, 0.4) }
+    else => if now.letter() is some(place) and before.letter() != place {
+      tone(note(place), 1.0, 0.4)
+    }
   }
 }
 
@@ -30,8 +33,9 @@ fn note(step: Int) -> F64 {
 
 // `bend` is what the pitch has been multiplied by when the tone ends.
 fn tone(frequency: F64, bend: F64, seconds: F64, delay: F64 = 0.0) {
-  context = @audio else return
   if not options.has_sound { return }
+  wake()
+  context = @audio else return
 
   start = context.current_time + delay
   wave = OscillatorNode(context, type: :triangle)
