@@ -95,6 +95,8 @@ h1 {
 
 .briefing { grid-column: 1 / 3; align-self: center; font-size: 1rem; }
 
+.best { color: #ffc94d; }
+
 .actions { display: flex; flex-wrap: wrap; gap: 0.5rem; justify-content: end; align-items: center; }
 .actions button { min-height: 2.6rem; }
 .panel .primary { background: #ffc94d; color: #241500; font-weight: 700; }

@@ -1,5 +1,6 @@
 // The controls for naming the motel and choosing a word.
 import icons { Icon }
+import ./best_times { BestTime }
 import ./menu
 import ./offer { Offer, Refusal }
 import ./play
@@ -113,6 +114,7 @@ view Briefing() {
     {explain(refusal)}
   } else if menu.chosen is some(offer) {
     {describe(offer.value)}
+    <BestTime offer={offer.value}/>
   } else if menu.is_searching {
     "Looking for words, and for jumps that spare them…"
   } else {

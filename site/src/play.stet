@@ -1,4 +1,5 @@
 // Keeps the game that's being played, and moves it and the camera on with each frame.
+import ./best_times
 import ./controls
 import ./game { Game }
 import ./offer { Offer }
@@ -23,6 +24,7 @@ pub var camera_x = 0.0
 pub var zoom = 0.0
 
 pub live is_running = @game is some(game) and not game.run.is_over()
+live tick_seconds = (if options.is_slow { 2.0 } else { 1.0 }) / F64(ticks_per_second)
 live wanted_zoom = if @is_running { 1.0 } else { 0.0 }
 
 pub fn start(offer: Frozen<Offer>, driven_by: Driver = :player) {
@@ -55,32 +57,32 @@ task run_ticks {
     frame = await Window.next_frame()
     seconds = seconds_between(last_frame, frame)
     last_frame = frame
-    unspent = spend(unspent + seconds)
+    unspent += seconds
+    while unspent >= @tick_seconds and @is_running {
+      tick()
+      unspent -= @tick_seconds
+    }
+
+    trail = @game?.trail else return
+    @spark_position = trail[1].toward(trail[0], unspent / @tick_seconds)
     @camera_x += (@spark_position.x - @camera_x) * camera_stiffness * seconds
   }
 }
 
-// Plays as many whole ticks as fit in some seconds, and returns the time that's left over.
-fn spend(seconds: F64) -> F64 {
-  tick_seconds = (if options.is_slow { 2.0 } else { 1.0 }) / F64(ticks_per_second)
-  var unspent = seconds
-  if edit @game is some(game) {
-    while unspent >= tick_seconds and not game.run.is_over() {
-      input = match @driver {
-        :player => controls.take_input()
-        :page => game.offer.route[game.ticks]
-      }
-
-      before = game.run.spark
-      game.advance(input, tick_seconds)
-      sounds.follow(before, game.run.spark)
-      unspent -= tick_seconds
-    }
-
-    @spark_position = game.trail[1].toward(game.trail[0], unspent / tick_seconds)
+fn tick() {
+  var playing = @game else return
+  input = match @driver {
+    :player => controls.take_input()
+    :page => playing.offer.route[playing.ticks]
   }
 
-  unspent
+  before = playing.run.spark
+  playing.advance(input, @tick_seconds)
+  @game = playing
+  sounds.follow(before, playing.run.spark)
+  if @driver == :player and playing.outcome() == :won {
+    best_times.record(playing.offer.value, playing.seconds)
+  }
 }
 
 task zoom_camera {

@@ -1,5 +1,6 @@
 // What's under the sign once a run is over.
 import icons { Icon }
+import ./best_times { BestTime }
 import ./game { Game, Outcome }
 import ./play
 import ./play_panel { StartOver }
@@ -30,7 +31,7 @@ pub view ResultPanel(game: Game, outcome: Outcome) {
   <div class="result-panel">
     <div>
       <h2>{headline(game, outcome)}</h2>
-      <p role="status">{verdict(game, outcome)}</p>
+      <p role="status">{verdict(game, outcome)}<BestTime offer={game.offer.value}/></p>
     </div>
     <div class="actions">
       if outcome != :fell {
