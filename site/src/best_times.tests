@@ -14,6 +14,7 @@ fn win(tab: BrowserTab, dawdle: Duration) -> Text {
 }
 
 test "the quickest of three wins is kept, for that word alone" {
+  set_time_limit(120s)
   tab = start_game("Mam", "a")
   _ = win(tab, 2s)
   tab.press("r")

@@ -43,12 +43,14 @@ pub fn jump_past(tab: BrowserTab, x: F64) {
   tab.key_down("right")
   wait(500ms)
   for _ in 0..50 {
-    if spark_at(tab).y > -80.0 { wait(20ms) }
+    if spark_at(tab).y <= -80.0 { break }
+    wait(20ms)
   }
 
   tab.press("space")
   for _ in 0..100 {
-    if tab.count(css("#spark")) == 1 and spark_at(tab).x < x { wait(20ms) }
+    if tab.count(css("#spark")) == 0 or spark_at(tab).x >= x { break }
+    wait(20ms)
   }
 
   tab.key_up("right")
