@@ -2,9 +2,9 @@
 import ./course { Course }
 import ./point { Point }
 import ./run { Run }
-import ./spark { Input, Spark, Steer }
+import ./spark { Input, Steer }
 
-pub type Landing = safe | on_needed | nowhere
+pub type Landing = safe | too_far | on_needed | nowhere
 
 // The path has a point for each tick.
 pub data Aim { path: List<Point>, landing: Landing }
@@ -15,11 +15,12 @@ pub fn aim(from: Run, steer: Steer, course: Course) -> Aim {
   loop {
     run.step(Input { steer, jumps: true }, course)
     path.push(run.spark.position(course))
-    if run.spark is not :flying(_) { return Aim { path, landing: landing_of(run.spark, course) } }
+    if run.spark is not :flying(_) { return Aim { path, landing: landing_of(run, course) } }
   }
 }
 
-fn landing_of(spark: Spark, course: Course) -> Landing {
-  if spark is :fallen(_) { return :nowhere }
-  if spark.letter() is some(place) and course.needed[place] { :on_needed } else { :safe }
+fn landing_of(run: Run, course: Course) -> Landing {
+  if run.spark is :fallen(_) { return :nowhere }
+  if run.spark.letter() is some(place) and course.needed[place] { return :on_needed }
+  if run.has_skipped_spare(course) { :too_far } else { :safe }
 }

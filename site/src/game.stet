@@ -8,7 +8,15 @@ import ./spelling { letters_of }
 const trail_ticks = 18
 
 pub type Outcome = won | spelled_but_fell | misspelled | fell
-pub type Situation = waiting | running | must_jump | in_the_air | touched_needed | skipped_spare
+
+pub type Situation =
+  | waiting
+  | running
+  | must_jump
+  | at_the_end
+  | in_the_air
+  | touched_needed
+  | skipped_spare
 
 // The trail has the spark's latest positions, with the newest first.
 pub type Game {
@@ -52,23 +60,24 @@ table outcome_of(is_spelled: Bool, is_home: Bool) -> Outcome {
   false | false => :fell
 }
 
-pub fn Game.left_to_burn(self) -> Int { @spare_before(@run.lit.size) }
-
-// Counts the lit letters before a place that aren't needed.
-fn Game.spare_before(self, end: Int) -> Int {
+pub fn Game.left_to_burn(self) -> Int {
   var count = 0
-  for place in 0..end {
-    if @run.lit[place] and not @offer.course.needed[place] { count += 1 }
+  for place, is_lit in @run.lit {
+    if is_lit and not @offer.course.needed[place] { count += 1 }
   }
 
   count
 }
 
 pub fn Game.situation(self) -> Situation {
+  course = @offer.course
   if @ticks == 0 { return :waiting }
   if not @offer.places.all(place => @run.is_untouched(place)) { return :touched_needed }
-  if @run.spark is :flying(_) { return :in_the_air }
-  place = @run.spark.letter() else return :must_jump
-  if @spare_before(place) > 0 { return :skipped_spare }
-  if @offer.course.can_arc(place, place + 1, @run.lit) { :running } else { :must_jump }
+  :riding(ride) = @run.spark else return :in_the_air
+  if @run.has_skipped_spare(course) { return :skipped_spare }
+  if ride.foothold is :letter(place) and course.can_arc(place, place + 1, @run.lit) {
+    return :running
+  }
+
+  if ride.along == course.rail(ride.foothold).length() { :at_the_end } else { :must_jump }
 }

@@ -44,6 +44,17 @@ pub fn Run.is_untouched(self, place: Int) -> Bool {
 
 pub fn Run.is_over(self) -> Bool { @spark is :home | :fallen(_) }
 
+// Says whether the spark has gone past a letter that still has to be burned.
+pub fn Run.has_skipped_spare(self, course: Course) -> Bool {
+  x = @spark.position(course).x
+  for place, letter in course.sign.letters {
+    if not @lit[place] or course.needed[place] { continue }
+    return if @spark.letter() is some(own) { place < own } else { letter.tube.bounds.right < x }
+  }
+
+  false
+}
+
 // Plays a course from its start, with one input for each tick.
 pub fn replay(course: Course, inputs: [Input]) -> Run {
   var run = Run(course)

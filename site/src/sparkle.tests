@@ -38,3 +38,12 @@ test "there's no aim where the spark can just keep running" {
   jump_past(tab, 0.0)
   expect tab.count(css(".aim")) == 0
 }
+
+test "the aim isn't green for a jump that skips a blue letter" {
+  tab = start_game("Soon", "n")
+  tab.key_down("right")
+  wait(700ms)
+  expect tab.attribute(css(".aim"), "data-landing") == "too_far"
+  wait(1s)
+  expect status(tab) == "You've run out of room. Go back a little for a run-up."
+}
