@@ -14,7 +14,7 @@
 .halo { stroke: currentColor; }
 .gas { stroke: currentColor; stroke-width: 10; }
 .core { stroke: #fff; stroke-opacity: 0.88; stroke-width: 3.8; }
-.glass { stroke: #2f3048; stroke-width: 8; }
+.glass { stroke: #383a55; stroke-width: 8; }
 .tube-shadow { stroke: #06060f; stroke-width: 9; }
 
 .letter { color: var(--blue); }
@@ -26,6 +26,17 @@
   25% { opacity: 0.1; }
   40% { opacity: 0.35; }
   100% { opacity: 0; color: #ff3d1f; }
+}
+
+.keep-mark { stroke: var(--pink); stroke-width: 6; }
+.finished .keep-mark { display: none; }
+
+.ember { fill: #ffb347; opacity: 0; }
+.running .ember { animation: shower calc(0.8s + var(--scatter) * 0.04s) ease-in; }
+
+@keyframes shower {
+  from { opacity: 1; }
+  to { translate: calc(var(--scatter) * 9px) 170px; }
 }
 
 /* On a finished sign, each survivor stutters now and then, at a pace of its own. */
@@ -62,6 +73,7 @@
 
 .aim { color: #8b87a8; stroke: currentColor; stroke-width: 6; stroke-dasharray: 0 17; }
 .aim[data-landing="safe"] { color: #8dff9c; }
+.aim[data-landing="too_far"] { color: #ffc94d; }
 .aim[data-landing="on_needed"] { color: #ff6a4d; }
 .aim circle, .aim .cross { stroke-width: 4; stroke-dasharray: none; }
 .aim circle { fill: #090a1fb0; }
@@ -84,15 +96,21 @@
 
 /* Each bulb is a dash of no length, and every third one is bright. */
 .bulbs { stroke: #a8683c; stroke-width: 15; stroke-dasharray: 0 50; }
-.chasing { stroke: #ffe9b0; stroke-dasharray: 0 150; animation: chase 1.2s steps(3) infinite; }
 .bulb-glow { stroke: #ffb84d38; stroke-width: 34; }
 
 /* The bulbs go out during a run, when they'd be mistaken for the spark. */
 .running .bulbs { stroke: #6e3038; }
 .running .chasing { display: none; }
 
+.chasing {
+  stroke: #ffe9b0;
+  stroke-width: 15;
+  stroke-dasharray: 0 150;
+  animation: chase 1.2s calc(var(--turn) * 0.4s - 1.2s) step-end infinite;
+}
+
 @keyframes chase {
-  to { stroke-dashoffset: -150; }
+  33.3%, 100% { opacity: 0; }
 }
 
 .ledge { stroke: #c3cbdb; stroke-width: 9; }

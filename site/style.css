@@ -125,17 +125,21 @@ h1 {
   .pad button { width: 5rem; height: 4.5rem; }
   .pad .jump { margin-left: 1.5rem; }
   .actions button { flex: 1 1 auto; }
-  .advice { min-height: 2lh; }
+
+  /* The advice keeps a thumb on the pad well away from "Start over". */
+  .advice { order: 1; min-height: 2lh; }
+  .pad { order: 2; }
 }
 
 /* A phone on its side keeps its height for the sign. */
 @media (height < 30rem) and (orientation: landscape) {
   #stage { min-height: 10rem; }
+  .masthead p, .running h1 { display: none; }
   .panel { min-height: 0; padding-block: 0.5rem; }
   .play-panel { grid-template-columns: auto 1fr; gap: 0.4rem 1rem; }
   .score { gap: 1rem; }
   .score dd { font-size: 1.1rem; }
-  .advice { position: absolute; grid-area: auto; inset: 2.6rem 1.25rem auto; }
+  .advice { position: absolute; grid-area: auto; inset: 0.6rem 8rem auto 1rem; }
   .play-panel .actions { grid-area: 1 / 2; }
   .pad { grid-area: 2 / 1 / 3 / 3; }
   .pad button { width: 6rem; height: 3.4rem; }

@@ -32,8 +32,12 @@ pub view Board(course: Course) {
   <path class="enamel" d={@outline} fill="url(#enamel)"/>
   <path class="bulb-track" d={@outline}/>
   <path class="bulbs" d={@outline}/>
-  <path class="bulbs chasing bulb-glow" d={@outline}/>
-  <path class="bulbs chasing" d={@outline}/>
+  for turn in 0..3 {
+    <g class="chasing" stroke-dashoffset={-50 * turn} style.--turn={turn}>
+      <path class="bulb-glow" d={@outline}/>
+      <path d={@outline}/>
+    </g>
+  }
   for i, bracket in course.brackets key i { <Bracket bounds={bracket.bounds}/> }
 }
 

@@ -34,7 +34,7 @@ pub view Desert(middle: F64) {
     <rect x={-far} y={-far} width={2 * far} height={far} fill="url(#dusk)"/>
     <path class="night-stars" stroke-width="4" d={star_field(1, 700)}/>
     <path class="night-stars" stroke-width="8" d={star_field(2, 110)}/>
-    <path class="moon" d="M -420 -1150 a 62 62 0 1 0 66 88 a 58 58 0 0 1 -66 -88"/>
+    <path class="moon" d="M 780 -1160 a 62 62 0 1 0 66 88 a 58 58 0 0 1 -66 -88"/>
     <path class="mesas" d={far_mesas}/>
     <path class="dunes" d={dunes}/>
     <Motel/>
