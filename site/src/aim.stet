@@ -15,12 +15,18 @@ pub fn aim(from: Run, steer: Steer, course: Course) -> Aim {
   loop {
     run.step(Input { steer, jumps: true }, course)
     path.push(run.spark.position(course))
-    if run.spark is not :flying(_) { return Aim { path, landing: landing_of(run, course) } }
+    if run.spark is not :flying(_) { return Aim { path, landing: landing_of(from, run, course) } }
   }
 }
 
-fn landing_of(run: Run, course: Course) -> Landing {
+// A jump back onto the same bracket gets nowhere, just as a fall does.
+fn landing_of(from: Run, run: Run, course: Course) -> Landing {
   if run.spark is :fallen(_) { return :nowhere }
+  if (from.spark, run.spark) is (:riding(before), :riding(after))
+      and before.foothold == after.foothold {
+    return :nowhere
+  }
+
   if run.spark.letter() is some(place) and course.needed[place] { return :on_needed }
   if run.has_skipped_spare(course) { :too_far } else { :safe }
 }
