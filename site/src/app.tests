@@ -1,0 +1,55 @@
+import test_tabs { BrowserTab, css, wait }
+import ./helpers { jump_past, open_motel, spark_at, start_game, status }
+import ./point { Point }
+
+with test_tabs
+
+fn numbers_in(text: Str) -> List<F64> {
+  spaced = text.replace("M", " ").replace("L", " ")
+  spaced.words().list().filter_map(number => number.to_float())
+}
+
+fn sees(tab: BrowserTab, point: Point) -> Bool {
+  [left, top, width, height] = numbers_in(tab.attribute(css("#scene"), "viewBox") else "")
+    else panic("the scene has no viewBox")
+  left < point.x < left + width and top < point.y < top + height
+}
+
+test "the camera keeps the spark in view, and ends on the whole sign" {
+  set_time_limit(120s)
+  tab = open_motel("Hill Fort")
+  last_letter = Point { x: 900.0 }
+  tab.type("Your own message", "hill")
+  tab.set_frame_rate(20)
+  tab.click("Show me")
+  began = Clock.now()
+  wait(1s)
+  expect not sees(tab, last_letter)
+  while tab.count(css("#spark")) == 1 {
+    expect sees(tab, spark_at(tab))
+    wait(100ms)
+  }
+
+  expect (numbers_in(status(tab))[0] - F64((Clock.now() - began).ms()) / 1000.0).abs() < 0.3
+  wait(1s)
+  expect sees(tab, Point {}) and sees(tab, last_letter)
+}
+
+test "the spark runs on the tube as it's drawn" {
+  tab = start_game("Ma", "a")
+  jump_past(tab, 50.0)
+  drawn = numbers_in(tab.attribute(css("#letter-0 .gas"), "d") else "")
+  tab.key_down("left")
+  for _ in 0..10 {
+    wait(100ms)
+    spark = spark_at(tab)
+    expect drawn.chunks(2).any(pair => spark.distance(Point { x: pair[0], y: pair[1] }) < 5.0)
+  }
+}
+
+test "the page survives being poked at random" {
+  set_time_limit(120s)
+  tab = open_motel("Starlite Motel")
+  tab.set_frame_rate(10)
+  tab.run_random_steps(120)
+}
