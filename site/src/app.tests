@@ -53,3 +53,12 @@ test "the page survives being poked at random" {
   tab.set_frame_rate(10)
   tab.run_random_steps(120)
 }
+
+test "the bracket and the star are drawn where the spark finds them" {
+  tab = start_game("Ma", "a")
+  expect spark_at(tab) == Point { x: -274.0, y: -110.0 }
+  expect tab.count(css(".bracket[transform='translate(-190 -102)']")) == 1
+
+  // The letters are 188 and 118 wide and 18 apart, and the star is 190 past them.
+  expect tab.attribute(css(".star"), "transform") == "translate(514 -70)"
+}

@@ -24,3 +24,12 @@ test "an arc reaches the next letter of a word, but not the next word" {
   arc = find_arc(replay(course, to_first_letter(course)), :foothold(:letter(1)), course)
   expect (arc is not none) == is_found
 }
+
+test "a jump that's found still works five ticks early or late" {
+  course = Course(Sign("go"), [0])
+  goal = Goal.foothold(:letter(1))
+  inputs = find_jump(Run(course), goal, course) else panic("no jump")
+  takeoff = inputs.find_where(input => input.jumps) else panic("no takeoff")
+  mistimed = replay(course, holding(:forward, takeoff + each(-5..=5)))
+  expect fly(mistimed, goal, course) is not none
+}

@@ -130,3 +130,15 @@ test "keys don't disturb the page's run, but the player can take a turn" {
   wait(2s)
   expect tubes(tab, ".lit") == "motel" and spark_at(tab).x == -274.0
 }
+
+test "the other keys run and jump too" {
+  tab = start_game("Ma", "a")
+  tab.key_down("d")
+  wait(2s)
+  expect spark_at(tab).x == -94.0
+  tab.key_down("a")
+  wait(2s)
+  tab.press(each("w", "up"))
+  wait(300ms)
+  expect spark_at(tab).x == -290.0 and spark_at(tab).y < -200.0
+}
