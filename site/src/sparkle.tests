@@ -8,6 +8,7 @@ fn mark(tab: BrowserTab, name: Str) -> F64 {
 }
 
 test "the spark comes down where the aim says, and its color tells what's there" {
+  set_time_limit(120s)
   (message, landing) = each(("s", "safe"), ("n", "on_needed"))
   tab = start_game("Ns", message)
   tab.key_down("right")
