@@ -82,7 +82,7 @@ h1 {
 .name-field input { min-width: 0; font-size: 1.05rem; }
 
 .words { grid-column: 2 / -1; display: flex; flex-wrap: wrap; gap: 0.4rem; }
-.words .caption { width: 100%; }
+.words :is(.caption, .warning) { width: 100%; }
 .words input { flex: 1 1 8rem; width: 8rem; max-width: 14rem; border-radius: 2rem; }
 .word { border-radius: 2rem; font-size: 1rem; }
 

@@ -4,7 +4,7 @@ import ./best_times { BestTime }
 import ./menu
 import ./offer { Offer, Refusal }
 import ./play
-import ./spelling { left_out, letters_of, max_letters, tidy }
+import ./spelling { is_too_long, left_out, max_letters }
 
 table explain(refusal: Refusal) -> Str {
   :empty        => "A message needs at least one letter."
@@ -24,17 +24,6 @@ fn describe(offer: Offer) -> Text {
 
   "Burn out {spare.with_noun("blue letter", "blue letters")} and jump over"
     + " {offer.places.size} pink{help}, to leave “{offer.word}”."
-}
-
-live name_warning = {
-  missing = left_out(menu.typed_name)
-  if letters_of(tidy(menu.typed_name)).size > max_letters {
-    "Only the first {max_letters} letters fit on the sign."
-  } else if not missing.is_empty() {
-    "The sign shop has no tube for {missing.join(" ")}"
-  } else {
-    ""
-  }
 }
 
 fn start(driver: play.Driver) {
@@ -76,10 +65,21 @@ view NameField() {
     >
       <Icon name={icons.shuffle}/>
     </button>
-    if not @name_warning.is_empty() {
-      <small class="warning" role="alert">{@name_warning}</small>
+    if is_too_long(menu.typed_name) {
+      <small class="warning" role="alert">
+        "Only the first {max_letters} letters fit on the sign."
+      </small>
     }
+    <MissingTubes typed={menu.typed_name}/>
   </div>
+}
+
+view MissingTubes(typed: Str) {
+  live missing = left_out(typed)
+
+  if not @missing.is_empty() {
+    <small class="warning" role="alert">"The sign shop has no tube for {@missing.join(" ")}"</small>
+  }
 }
 
 view Words() {
@@ -104,6 +104,7 @@ view Words() {
       value={menu.typed_message}
       on.input={menu.set_message(value)}
     />
+    <MissingTubes typed={menu.typed_message}/>
   </div>
 }
 

@@ -58,6 +58,25 @@ test "an awkward name gets an explanation" {
   expect tab.count(css(".warning")) == 0
 }
 
+test "a name that's too long is told of its missing tubes as well" {
+  tab = open_motel("Łódź Grand Central Motor Lodge And Inn")
+  expect tubes(tab, "") == "odgrandcentralmotorlodge"
+  expect tab.texts(css(".warning"))
+    == ["Only the first 24 letters fit on the sign.", "The sign shop has no tube for Ł ź"]
+}
+
+test "a message is told of its missing tubes, whether it's offered or refused" {
+  tab = open_motel("Golden Horse Motel")
+  tab.type("Your own message", "gołd")
+  expect tubes(tab, ".needed") == "god"
+  expect tab.texts(css(".words .warning")) == ["The sign shop has no tube for ł"]
+  tab.type("Your own message", "?!")
+  expect status(tab) == "A message needs at least one letter."
+  expect tab.texts(css(".words .warning")) == ["The sign shop has no tube for ? !"]
+  tab.click("ghost")
+  expect tab.count(css(".warning")) == 0
+}
+
 test "the page has other motels to try" {
   tab = open_tab("/")
   tab.click("Try another motel")

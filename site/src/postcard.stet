@@ -2,7 +2,7 @@
 import url
 import ./course { Course }
 import ./sign { Sign }
-import ./spelling { letters_of, tidy }
+import ./spelling { is_too_long, left_out, letters_of, tidy }
 
 pub type Postcard {
   pub readonly sign: Sign,
@@ -34,7 +34,10 @@ pub fn Postcard.query(self) -> Text {
 }
 
 pub fn Postcard.from_query(query: Str) -> Postcard? {
-  sign = Sign(try url.find_param(query, "name"))
+  name = try url.find_param(query, "name")
+  if is_too_long(name) or not left_out(name).is_empty() { return none }
+
+  sign = Sign(name)
   switches = try url.find_param(query, "lit")
   if sign.letters.is_empty() or switches.size != sign.letters.size { return none }
   if not switches.bytes.all(switch => switch is '0' | '1') { return none }

@@ -11,3 +11,9 @@ test "a damaged link is refused" {
   query = each("", "name=inn", "name=inn&lit=10", "name=inn&lit=1x1", "name=%FF&lit=", "lit=1")
   expect Postcard.from_query(query) is none
 }
+
+test "a link is refused if the sign would leave out part of its name" {
+  expect Postcard.from_query("name=go%C5%82d&lit=101") is none
+  expect Postcard.from_query("name={"x".repeat(25)}&lit={"1".repeat(24)}") is none
+  expect Postcard.from_query("name={"x".repeat(24)}&lit={"1".repeat(24)}") is not none
+}

@@ -38,6 +38,8 @@ pub fn left_out(typed: Str) -> List<Text> {
   missing
 }
 
+pub fn is_too_long(typed: Str) -> Bool { letters_of(tidy(typed)).size > max_letters }
+
 pub fn letters_of(text: Str) -> List<u8> { text.bytes.filter(byte => byte != ' ') }
 
 // Says whether the places pick the word out of the name, from left to right.
