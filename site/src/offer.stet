@@ -29,6 +29,13 @@ pub fn Offer.find(sign: Sign, word: Str) -> Offer {
     result.word == word and result.course.sign.characters() == sign.characters()
   }
 
+  // Each refusal that blames the word is given just when it's true.
+  spec letters = letters_of(word)
+  spec is_in_name = any way: List<Int> { picks_out(way, letters, sign.characters()) }
+  claim (fails Refusal.not_in_order) == not is_in_name
+  claim (fails Refusal.empty) == letters.is_empty()
+  claim (fails Refusal.not_shorter) == (is_in_name and letters.size >= max(1, sign.letters.size))
+
   places = find_places(letters_of(word), sign.characters()) else fail Refusal.not_in_order
   if places.is_empty() { fail Refusal.empty }
   if places.size >= sign.letters.size { fail Refusal.not_shorter }

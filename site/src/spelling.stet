@@ -53,9 +53,19 @@ pub fn picks_out(places: [Int], word: [u8], name: [u8]) -> Bool {
 pub fn find_places(word: [u8], name: [u8]) -> List<Int>? {
   claim if result is some(found) { picks_out(found, word, name) }
 
+  // A word is never missed, however it's scattered.
+  claim if result is none {
+    every way: List<Int> { not picks_out(way, word, name) }
+  }
+
   var places = List<Int>()
   for place, letter in name {
     invariant places.size <= word.size and picks_out(places, word[..places.size], name[..place])
+
+    // No other way to pick the word out is ever ahead of this one.
+    invariant every way: List<Int> {
+      if picks_out(way, word, name) and places.size < word.size { place <= way[places.size] }
+    }
 
     if word.get(places.size) == letter { places.push(place) }
   }
