@@ -4,7 +4,7 @@ import ./route
 import ./run { Run, replay }
 import ./sign { Sign }
 import ./spark { Input, ticks_per_second }
-import ./spelling { find_places, letters_of, picks_out }
+import ./spelling { find_places, letters_of, picked_letters_survive, picks_out, survivors }
 
 pub type Refusal = empty | not_in_order | not_shorter | no_route
 
@@ -17,6 +17,11 @@ pub type Offer {
   // The word's letters are in the name, in order.
   claim picks_out(@places, letters_of(@word), @course.sign.characters())
   claim 0 < @places.size < @course.sign.letters.size
+  // Those are the pink letters, which the player is told to spare.
+  claim @course.needed.size == @course.sign.letters.size
+  claim every place, is_needed in @course.needed { is_needed == @places.has(place) }
+  // So sparing the pink letters, and burning the rest, leaves the word.
+  claim survivors(@course.sign.characters(), @course.needed) == letters_of(@word)
   // Playing the route burns every other letter, and ends at the star.
   claim spares_only(@places, replay(@course, @route))
 
@@ -44,6 +49,7 @@ pub fn Offer.find(sign: Sign, word: Str) -> Offer {
   plan = route.plan(course) else fail Refusal.no_route
   course.brackets = plan.brackets
   if not spares_only(places, replay(course, plan.inputs)) { fail Refusal.no_route }
+  proof picked_letters_survive(places, letters, sign.characters(), course.needed)
   Offer { word, places, course, route: plan.inputs }
 }
 

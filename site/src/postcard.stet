@@ -2,7 +2,7 @@
 import url
 import ./course { Course }
 import ./sign { Sign }
-import ./spelling { is_too_long, left_out, letters_of, tidy }
+import ./spelling { is_too_long, left_out, letters_of, survivors, tidy }
 
 pub type Postcard {
   pub readonly sign: Sign,
@@ -12,6 +12,7 @@ pub type Postcard {
   claim @lit.size == @sign.letters.size
   // A link can space out what the lit letters spell, but can't make the page say anything else.
   claim @message == @sign.reading(@lit) or letters_of(@message) == @sign.reading(@lit).bytes
+  claim letters_of(@message) == survivors(@sign.characters(), @lit)
 
 // The wording is used only if the lit letters spell it.
 pub fn Postcard.new(take sign: Sign, take lit: List<Bool>, wording: Str) -> Postcard {

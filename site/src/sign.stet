@@ -3,7 +3,7 @@ import ./alphabet
 import ./curves { flatten }
 import ./point { Point }
 import ./rail { Rail }
-import ./spelling { max_letters, tidy }
+import ./spelling { letters_of, max_letters, survivors, tidy }
 
 const slant = 0.2
 const letter_gap = 18.0
@@ -17,6 +17,8 @@ pub type Sign {
   pub readonly letters: List<Letter>,
   pub readonly width: F64,
 }
+  // Each letter takes one byte of a text, and isn't a space.
+  claim every letter in @letters { ' ' < letter.character < 128 }
 
 // Makes a sign of as much of the typed name as fits.
 pub fn Sign.new(typed: Str) -> Sign {
@@ -53,6 +55,9 @@ pub fn Sign.characters(self) -> List<u8> { @letters.map(letter => letter.charact
 
 // Returns what the sign says when only some of its letters are lit.
 pub fn Sign.reading(self, lit: [Bool]) -> Text {
+  claim result.bytes == survivors(@characters(), lit)
+  claim letters_of(result) == result.bytes
+
   var text = ""
   for i, letter in @letters {
     if lit[i] { text.push_char(Char(letter.character)) }

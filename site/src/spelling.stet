@@ -72,3 +72,22 @@ pub fn find_places(word: [u8], name: [u8]) -> List<Int>? {
 
   if places.size == word.size { places } else { none }
 }
+
+// The name's lit letters, each once, from left to right.
+pub spec fn survivors(name: [u8], lit: [Bool]) -> [u8] {
+  last = name.last() else return []
+  earlier = survivors(name[..name.size - 1], lit)
+  if lit.get(name.size - 1) == true { earlier + [last] } else { earlier }
+}
+
+// If just the places that pick a word out are lit, the survivors spell it.
+pub proof fn picked_letters_survive(places: [Int], word: [u8], name: [u8], lit: [Bool]) {
+  require picks_out(places, word, name)
+  require every place in 0..name.size { lit.get(place) == places.has(place) }
+  claim survivors(name, lit) == word
+  decreases name.size
+
+  if name.is_empty() { return }
+  earlier = if places.has(name.size - 1) { places.size - 1 } else { places.size }
+  picked_letters_survive(places[..earlier], word[..earlier], name[..name.size - 1], lit)
+}
