@@ -3,7 +3,7 @@ import ./offer { Offer }
 import ./point { Point }
 import ./run { Run }
 import ./spark { Input }
-import ./spelling { letters_of }
+import ./spelling { letters_of, survivors }
 
 const trail_ticks = 18
 
@@ -26,14 +26,34 @@ pub type Game {
   pub readonly seconds: F64 = 0.0,
   pub readonly trail: List<Point>,
 }
+  claim @run.lit.size == @offer.course.sign.letters.size
+  // Whatever is done to a game, it keeps its offer, and its run takes one step at most.
+  claim every method {
+    identical(@offer, old @offer)
+      and (identical(@run, old @run)
+        or any input: Input { identical(@run, (old @run).stepped(input, @offer.course)) })
+  }
 
 pub fn Game.new(offer: Frozen<Offer>) -> Game {
+  claim identical(result.offer, offer) and identical(result.run, Run(offer.course))
+  claim result.ticks == 0 and result.seconds == 0.0
+
   run = Run(offer.course)
   Game { offer, trail: List.filled(trail_ticks, run.spark.position(offer.course)), run }
 }
 
 // Plays one tick, which took some seconds of real time. The clock starts with the first move.
 pub fn Game.advance(edit self, input: Input, seconds: F64) {
+  // Nothing happens before the first move or after the end. In between, no input is skipped.
+  spec is_waiting = old @ticks == 0 and input.steer == :still and not input.jumps
+  claim if is_waiting or old @run.is_over() {
+    identical(self, old self)
+  } else {
+    identical(@run, (old @run).stepped(input, @offer.course))
+      and @ticks == old @ticks + 1
+      and identical(@seconds, old @seconds + seconds)
+  }
+
   if @run.is_over() or (@ticks == 0 and input == Input {}) { return }
   @run.step(input, @offer.course)
   @ticks += 1
@@ -48,6 +68,12 @@ pub fn Game.reading(self) -> Text { @offer.course.sign.reading(@run.lit) }
 pub fn Game.outcome(self) -> Outcome? {
   claim (result is none) == not @run.is_over()
   claim (result == :won) == (@run.spark is :home and @reading().bytes == letters_of(@offer.word))
+  claim (result is some(:won | :spelled_but_fell))
+    == (@run.is_over()
+      and survivors(@offer.course.sign.characters(), @run.lit) == letters_of(@offer.word))
+
+  // A player who did as the colors said is never told that they lost.
+  claim if @run.spark is :home and @run.lit == @offer.course.needed { result == :won }
 
   if not @run.is_over() { return none }
   outcome_of(@reading().bytes == letters_of(@offer.word), @run.spark is :home)

@@ -38,6 +38,13 @@ pub fn Run.step(edit self, input: Input, course: Course) {
   @spark = next
 }
 
+// This is `step` in a form that a claim can use.
+pub fn Run.stepped(self, input: Input, course: Course) -> Run {
+  var run = copy self
+  run.step(input, course)
+  run
+}
+
 pub fn Run.is_untouched(self, place: Int) -> Bool {
   @lit.get(place) == true and @spark.letter() != place
 }
