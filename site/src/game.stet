@@ -1,7 +1,7 @@
 // A game is a run at an offered word, with its clock, and what to tell the player about it.
 import ./offer { Offer }
 import ./point { Point }
-import ./run { Run }
+import ./run { Run, replay }
 import ./spark { Input }
 import ./spelling { letters_of, survivors }
 
@@ -62,6 +62,9 @@ pub fn Game.advance(edit self, input: Input, seconds: F64) {
   @trail.truncate(trail_ticks)
 }
 
+// Returns the input that the page plays next, when it's showing the way.
+pub fn Game.next_in_route(self) -> Input? { @offer.route.get(@ticks) }
+
 pub fn Game.reading(self) -> Text { @offer.course.sign.reading(@run.lit) }
 
 // What counts is what the survivors spell, so a twin of a needed letter can stand in for it.
@@ -106,4 +109,21 @@ pub fn Game.situation(self) -> Situation {
   }
 
   if ride.along == course.rail(ride.foothold).length() { :at_the_end } else { :must_jump }
+}
+
+// Plays an offer's route as "Show me" does. It never stalls or runs out, and ends in a win.
+pub fn route_wins(offer: Frozen<Offer>, tick_seconds: F64) -> Bool {
+  claim result
+
+  var game = Game(offer)
+  for tick in 0..offer.route.size {
+    invariant identical(game.offer, offer)
+    invariant identical(game.run, replay.given(offer.course, offer.route).after(tick).run)
+    invariant game.run.is_over() or game.ticks == tick
+
+    if game.run.is_over() { continue }
+    game.advance(game.next_in_route() else return false, tick_seconds)
+  }
+
+  game.outcome() == :won
 }

@@ -17,6 +17,9 @@ test "the clock runs from the first move until the star" {
   expect game.seconds == F64(offer.route.size) * 0.5
 }
 
+// Its claim only covers the calls that return.
+expect route_wins(offer_of("Golden Horse Motel", "go home"), 0.5)
+
 // Finds jumps from the start to each goal in turn.
 fn hops(offer: Frozen<Offer>, goals: [Goal]) -> List<Input> {
   var inputs = List<Input>()

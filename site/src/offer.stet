@@ -24,6 +24,8 @@ pub type Offer {
   claim survivors(@course.sign.characters(), @course.needed) == letters_of(@word)
   // Playing the route burns every other letter, and ends at the star.
   claim spares_only(@places, replay(@course, @route))
+  // A game waits for its first move, so a route that began with a pause would never get going.
+  claim @route.first() is some(input) and input != Input {}
 
 fn spares_only(places: [Int], run: Run) -> Bool {
   run.spark is :home and every place in 0..run.lit.size { run.lit[place] == places.has(place) }
@@ -48,6 +50,7 @@ pub fn Offer.find(sign: Sign, word: Str) -> Offer {
   var course = Course(sign, places)
   plan = route.plan(course) else fail Refusal.no_route
   course.brackets = plan.brackets
+  if plan.inputs.first() == Input {} { fail Refusal.no_route }
   if not spares_only(places, replay(course, plan.inputs)) { fail Refusal.no_route }
   proof picked_letters_survive(places, letters, sign.characters(), course.needed)
   Offer { word, places, course, route: plan.inputs }

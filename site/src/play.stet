@@ -73,7 +73,7 @@ fn tick() {
   var playing = @game else return
   input = match @driver {
     :player => controls.take_input()
-    :page => playing.offer.route[playing.ticks]
+    :page => playing.next_in_route() else panic("a route lasts until the star")
   }
 
   before = playing.run.spark
