@@ -3,7 +3,7 @@ import ./alphabet
 import ./curves { flatten }
 import ./point { Point }
 import ./rail { Rail }
-import ./spelling { letters_of, max_letters, survivors, tidy }
+import ./spelling { is_too_long, letters_of, max_letters, survivors, tidy }
 
 const slant = 0.2
 const letter_gap = 18.0
@@ -19,20 +19,32 @@ pub type Sign {
 }
   // Each letter takes one byte of a text, and isn't a space.
   claim every letter in @letters { ' ' < letter.character < 128 }
+  // The name that goes in links and best times has the same letters as the tubes.
+  claim letters_of(@name) == @letters.map(letter => letter.character)
 
 // Makes a sign of as much of the typed name as fits.
 pub fn Sign.new(typed: Str) -> Sign {
+  spec wanted = letters_of(tidy(typed))
+  claim result.characters() == wanted[..min(wanted.size, 24)]
+  claim is_too_long(typed) == (result.characters() != wanted)
+
   var sign = Sign { name: "", letters: [], width: 0.0 }
-  for word in tidy(typed).words() {
-    for i, character in word.bytes {
-      if sign.letters.size < max_letters { sign.add(character, i == 0) }
-    }
+  name = tidy(typed)
+  for at, character in name.bytes {
+    invariant sign.letters.size <= 24
+    invariant sign.characters() == name.bytes[..at].filter(byte => byte != ' ')
+
+    if character == ' ' { continue }
+    if sign.letters.size == max_letters { break }
+    sign.add(character, at == 0 or name[at - 1] == ' ')
   }
 
   sign
 }
 
 fn Sign.add(edit self, character: u8, starts_word: Bool) {
+  claim @characters() == old @characters() + [character]
+
   pattern = alphabet.pattern(character) else panic("a tidy name has a pattern for each character")
   if not @letters.is_empty() {
     @width += if starts_word { word_gap } else { letter_gap }

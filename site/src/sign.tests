@@ -1,3 +1,5 @@
+import ./spelling { left_out }
+
 const characters = "abcdefghijklmnopqrstuvwxyz0123456789&'"
 
 test "a sign has a tube for each letter, and none for a space" {
@@ -14,6 +16,16 @@ test "a long name is cut after 24 letters, with no space left hanging" {
 test "anything that's typed makes a sign, which its own name makes again" (typed: Text) {
   name = Sign(typed).name
   expect Sign(name).name == name
+}
+
+test "a typed character gets a tube, parts two words or is reported, and only one of those" {
+  for code in 0..0x3100 {
+    character = Char.of(u32(code)) else panic("these are all characters")
+    typed = "1{character}1"
+    name = Sign(typed).name
+    expect (name == "1 1") == " \t\u{a0}-_/".contains("{character}")
+    expect left_out(typed) == if name == "11" { ["{character}"] } else { [] }
+  }
 }
 
 test "no tube touches its neighbor" {

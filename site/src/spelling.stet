@@ -23,6 +23,9 @@ fn bent(typed: Char) -> Text {
 
 // Returns typed text as a sign would have it: in lower case, with single spaces between its words.
 pub fn tidy(typed: Str) -> Text {
+  tested claim letters_of(result)
+    == typed.chars.list().flat_map(character => letters_of(bent(character)))
+
   var text = ""
   for character in typed.chars { text.add(bent(character)) }
   text.words().list().join(" ")
@@ -30,8 +33,12 @@ pub fn tidy(typed: Str) -> Text {
 
 // Lists the typed characters that `tidy` leaves out, once each.
 pub fn left_out(typed: Str) -> List<Text> {
+  claim every character in typed.chars {
+    if bent(character).is_empty() { result.has("{character}") }
+  }
+
   var missing = List<Text>()
-  for character in typed.chars {
+  for character in typed.chars.list() {
     if bent(character).is_empty() and not missing.has("{character}") { missing.push("{character}") }
   }
 

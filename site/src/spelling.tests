@@ -3,6 +3,14 @@ expect tidy("月 ?") == ""
 expect left_out("Oh!! Señor 月") == ["!", "月"]
 expect letters_of("el rey") == "elrey".bytes
 
+test tidy {
+  "ABCDEFGHIJKLMNOPQRSTUVWXYZ"       => "abcdefghijklmnopqrstuvwxyz"
+  "0123456789&'’"                    => "0123456789&''"
+  "àáâãäå èéêë ìíîï òóôõöø ùúûü çñß" => "aaaaaa eeee iiii oooooo uuuu cnss"
+  "ÀÁÂÃÄÅ ÈÉÊË ÌÍÎÏ ÒÓÔÕÖØ ÙÚÛÜ ÇÑ"  => "aaaaaa eeee iiii oooooo uuuu cn"
+  "a\tb\u{a0}c-d_e/f - g"            => "a b c d e f g"
+}
+
 expect find_places("smile", "seamistlodge") == some([0, 3, 4, 7, 11])
 expect find_places("too", "motel") is none
 expect find_places("let", "motel") is none
