@@ -1,9 +1,11 @@
 // A game in which a spark runs along a motel's neon sign, and burns it down to a hidden word.
 import site
 import widgets/toasts
+import ./best_times
 import ./camera
 import ./controls
 import ./course { Course }
+import ./game { Game }
 import ./keys
 import ./menu
 import ./menu_panel { MenuPanel }
@@ -15,6 +17,15 @@ import ./result_panel { ResultPanel }
 import ./scene { Scene }
 import ./sharing
 import ./sparkle { AimLine, Sparkle }
+
+// Whichever handler or task gets there, a best time is only ever the time of a game that was won.
+claim before best_times.record(for_offer, seconds) {
+  any Game.outcome(judged) returned verdict {
+    verdict == :won
+      and identical(judged.offer.value, for_offer)
+      and identical(judged.seconds, seconds)
+  }
+}
 
 const config = site.Config { base: "./" }
 

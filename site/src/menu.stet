@@ -30,6 +30,9 @@ pub live chosen: Frozen<Offer>? = match @own_message {
   :refused(_) => none
 }
 
+// No word outlasts the name that it was found in.
+tested claim @offers.all(offer => offer.course.sign.name == @sign.name)
+
 fn try_message(on: Sign, typed: Str) -> OwnMessage {
   if typed.is_blank() { return :blank }
   found = Offer.find(on, tidy(typed)) catch reason { return :refused(reason) }
