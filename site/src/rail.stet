@@ -7,6 +7,9 @@ const spacing = 4.0
 // The spark catches hold of a rail when it comes this close.
 pub const reach = 14.0
 
+// Neighboring points are never more than `spacing` apart, but for rounding.
+pub type Slope = F64 where -1.001 <= it <= 1.001
+
 pub data Bounds { left: F64, right: F64, top: F64, bottom: F64 }
 
 // The trim is a part that the spark can touch but can't run along, such as the dot of an "i".
@@ -14,7 +17,7 @@ pub type Rail {
   pub readonly points: List<Point>,
   pub readonly trim: List<Point>,
   pub readonly bounds: Bounds,
-} where points.size >= 2
+} where points.size >= 2 and bounds.encloses(points) and bounds.encloses(trim)
 
 pub fn Rail.new(line: [Point], trim: [Point] = []) -> Rail {
   Rail {
@@ -44,6 +47,16 @@ fn Bounds.is_within(self, distance: F64, point: Point) -> Bool {
     and @top - distance <= point.y <= @bottom + distance
 }
 
+// This allows for rounding in the points.
+fn Bounds.encloses(self, points: [Point]) -> Bool {
+  points.all(
+    point => @left <= point.x + 0.001
+      and point.x - 0.001 <= @right
+      and @top <= point.y + 0.001
+      and point.y - 0.001 <= @bottom
+  )
+}
+
 pub fn Rail.length(self) -> F64 { F64(@points.size - 1) * spacing }
 
 // Returns the point that's a distance along the rail from its start.
@@ -53,7 +66,7 @@ pub fn Rail.at(self, along: F64) -> Point {
 }
 
 // This is 1 where the rail heads straight down, and -1 where it heads straight up.
-pub fn Rail.slope(self, along: F64) -> F64 {
+pub fn Rail.slope(self, along: F64) -> Slope {
   piece = @piece_at(along)
   (@points[piece + 1].y - @points[piece].y) / spacing
 }

@@ -1,6 +1,6 @@
 // One attempt at a course. This is the only code that can put a letter out.
 import ./course { Course }
-import ./spark { Input, Ride, Spark }
+import ./spark { Input, Spark, at_the_start }
 
 pub type Run { pub readonly spark: Spark, pub readonly lit: List<Bool> }
   // A dark letter never supports the spark.
@@ -10,14 +10,12 @@ pub fn Run.new(course: Course) -> Run {
   claim result.lit.size == course.sign.letters.size
   claim every place in 0..result.lit.size { result.is_untouched(place) }
 
-  Run {
-    spark: :riding(Ride { foothold: :bracket(0), along: 16.0 }),
-    lit: List.filled(course.sign.letters.size, true),
-  }
+  Run { spark: at_the_start, lit: List.filled(course.sign.letters.size, true) }
 }
 
 pub fn Run.step(edit self, input: Input, course: Course) {
   claim @lit.size == old @lit.size
+  claim identical(@spark, (old @spark).next(input, course, old @lit))
 
   // A letter goes dark when the spark leaves it, and at no other time.
   claim every place in 0..@lit.size {
@@ -28,6 +26,13 @@ pub fn Run.step(edit self, input: Input, course: Course) {
   // Nothing takes a touch back, so a letter that's lit at the end was never landed on.
   claim every place in 0..@lit.size {
     if @is_untouched(place) { (old self).is_untouched(place) }
+  }
+
+  // Running along the tubes never costs a pink letter. Only a jump can.
+  claim if old @spark is :riding(_)
+      and @spark.letter() is some(place)
+      and old @spark.letter() != place {
+    course.needed.get(place) == false
   }
 
   // A stray key can't spoil a finished sign.

@@ -1,6 +1,7 @@
 // How the spark moves in one tick. Speeds are in the sign's units a second.
 import ./course { Course, Foothold, left_edge, star_radius }
 import ./point { Point }
+import ./rail { reach }
 
 pub const ticks_per_second = 60
 const tick = 1.0 / F64(ticks_per_second)
@@ -10,6 +11,9 @@ const push = 880.0
 const rail_drag = 2.2
 const rail_gravity = 330.0
 const braking = 2600.0
+
+// Nothing holds the spark to this, but drag keeps it slower, even down an endless stem.
+const top_speed = 560.0
 
 // A jump goes higher and further for the speed that's carried into it.
 const standing_jump = 610.0
@@ -33,9 +37,19 @@ pub table Steer | direction: Int {
 
 pub data Input { steer: Steer = :still, jumps: Bool = false }
 
-pub data Ride { foothold: Foothold, along: F64 = 0.0, speed: F64 = 0.0 }
-pub data Flight { position: Point, velocity: Point = Point {} }
+pub type Ride {
+  pub readonly foothold: Foothold,
+  pub readonly along: F64 = 0.0,
+  pub readonly speed: F64 = 0.0,
+}
+  claim @speed.abs() <= top_speed
+
+pub type Flight { pub readonly position: Point, pub readonly velocity: Point = Point {} }
+  claim @velocity.x.abs() <= top_speed and @velocity.y.abs() <= fastest_fall
+
 pub type Spark = riding(Ride) | flying(Flight) | fallen(Point) | home
+
+pub const at_the_start = Spark.riding(Ride { foothold: :bracket(0), along: 16.0 })
 
 // Returns the place of the letter that supports the spark, if one does.
 pub fn Spark.letter(self) -> Int? {
@@ -56,12 +70,33 @@ pub fn Spark.position(self, course: Course) -> Point {
 pub fn Spark.next(self, input: Input, course: Course, lit: [Bool]) -> Spark {
   claim if result.letter() is some(place) { @letter() == place or lit.get(place) == true }
 
+  // The spark never flies on from within reach of a lit tube, whichever way it's going.
+  claim if (self, result) is (:flying(_), :flying(now)) {
+    every place, letter in course.sign.letters {
+      lit.get(place) != true or not letter.tube.is_within(reach, now.position)
+    }
+  }
+
+  // Nor does it go far in a tick. catching.stet shows that it's too little to miss a tube.
+  claim if (self, result) is (:flying(was), :flying(now)) and is_on_course(was.position, course) {
+    is_one_stride(was.position, now.position)
+  }
+
   match self {
     :riding(ride) if input.jumps => :flying(ride.jump(course))
     :riding(ride) => :riding(ride.next(input.steer, course, lit))
     :flying(flight) => flight.next(input.steer, course).land(course, lit)
     :fallen(_) | :home => self
   }
+}
+
+// A million is far beyond any sign, and small enough that rounding doesn't matter.
+pub spec fn is_on_course(point: Point, course: Course) -> Bool {
+  left_edge <= point.x <= course.star().x <= 1e6 and point.y.abs() <= 1e6
+}
+
+pub spec fn is_one_stride(from: Point, to: Point) -> Bool {
+  (to.x - from.x).abs() <= 10.0 and (to.y - from.y).abs() <= 16.0
 }
 
 fn Ride.jump(self, course: Course) -> Flight {
@@ -93,6 +128,8 @@ fn rail_speed(speed: F64, steer: Steer, slope: F64) -> F64 {
 }
 
 fn arc_across(from: Foothold, speed: F64, course: Course, lit: [Bool]) -> Ride? {
+  proved require speed.abs() <= top_speed
+
   :letter(place) = from else return none
   neighbor = if speed > 0.0 { place + 1 } else { place - 1 }
   if not course.can_arc(place, neighbor, lit) { return none }
@@ -102,6 +139,8 @@ fn arc_across(from: Foothold, speed: F64, course: Course, lit: [Bool]) -> Ride? 
 }
 
 fn Flight.next(self, steer: Steer, course: Course) -> Flight {
+  claim if is_on_course(@position, course) { is_one_stride(@position, result.position) }
+
   velocity = Point {
     x: drift(@velocity.x, steer),
     y: min(@velocity.y + gravity * tick, fastest_fall),
@@ -120,6 +159,13 @@ fn drift(speed: F64, steer: Steer) -> F64 {
 
 // A lit tube catches the spark from any side, but a bracket only on the way down.
 fn Flight.land(self, course: Course, lit: [Bool]) -> Spark {
+  claim every place, letter in course.sign.letters {
+    is_touched = lit.get(place) == true and letter.tube.is_within(reach, @position)
+    if is_touched { result.letter() is not none } else { result.letter() != place }
+  }
+
+  claim if result is :home { @position.distance(course.star()) <= star_radius }
+
   speed = @velocity.x
   for place, letter in course.sign.letters {
     if lit[place] and letter.tube.grip(@position) is some(along) {

@@ -1,5 +1,7 @@
+import math { tau }
 import ./sign { Sign }
 
+const characters = "abcdefghijklmnopqrstuvwxyz0123456789&'"
 const forward = Input { steer: :forward }
 
 fn after(ticks: Int, start: Spark, input: Input, course: Course, lit: [Bool]) -> Spark {
@@ -47,6 +49,65 @@ test "the fastest fall is caught by a lit tube, and goes through a dark one" {
   falling = Spark.flying(Flight { position: Point { x: 60.0, y: -900.0 - F64(each(0..15)) } })
   expect after(200, falling, Input {}, course, [true]).position(course).y < -90.0
   expect after(200, falling, Input {}, course, [false]) is :fallen(_)
+}
+
+// Says which side of the line from a to b a point is on, by its sign.
+fn side(a: Point, b: Point, point: Point) -> F64 {
+  (b.x - a.x) * (point.y - a.y) - (b.y - a.y) * (point.x - a.x)
+}
+
+// This knows nothing of the spark's reach, and goes by the line that's drawn.
+fn crosses(from: Point, to: Point, line: [Point]) -> Bool {
+  any i in 1..line.size {
+    side(from, to, line[i - 1]) * side(from, to, line[i]) <= 0.0
+      and side(line[i - 1], line[i], from) * side(line[i - 1], line[i], to) < 0.0
+  }
+}
+
+// Lists velocities in 16 directions, from half speed to the fastest that a Flight can have.
+fn velocities() -> List<Point> {
+  List.filled_by(16, turn => F64(turn) * tau / 16.0).flat_map(angle => {
+    longer = max(angle.cos().abs(), angle.sin().abs())
+    fastest = Point { x: angle.cos() / longer * top_speed, y: angle.sin() / longer * fastest_fall }
+    [0.5, 0.75, 1.0].map(share => fastest * share)
+  })
+}
+
+// A jump can begin within reach of another tube, which the proof leaves out. It can't begin closer
+// than 10, so this starts from half of that.
+test "every lit tube catches a spark that crosses it, from any side and however fast" {
+  set_time_limit(120s)
+  course = Course(Sign("{Char(characters[each(0..characters.size)])}"), [])
+  tube = course.sign.letters[0].tube
+  var crossings = 0
+  for piece in (tube.points + tube.trim).chunks(3) {
+    for velocity in velocities() {
+      for lead in [0.35, 0.5, 0.7, 0.95] {
+        from = piece[0] - velocity * (tick * lead)
+        if tube.is_within(5.0, from) { continue }
+
+        spark = Spark.flying(Flight { position: from, velocity })
+        :flying(through_dark) =
+          spark.next(Input {}, course, [false]) else panic("a dark tube caught it")
+        if [tube.points, tube.trim].any(line => crosses(from, through_dark.position, line)) {
+          crossings += 1
+          expect spark.next(Input {}, course, [true]).letter() == 0
+        }
+      }
+    }
+  }
+
+  expect crossings > 100
+}
+
+test "every tube is as the proof of catching takes it to be" {
+  course = Course(Sign("{Char(characters[each(0..characters.size)])}".repeat(24)), [])
+  for letter in course.sign.letters {
+    for line in [letter.tube.points, letter.tube.trim] {
+      expect every i in 1..line.size { line[i - 1].distance(line[i]) <= 4.000001 }
+      expect line.all(point => left_edge <= point.x <= course.star().x <= 1e6)
+    }
+  }
 }
 
 test "a bracket lets the spark jump off, and catches it again" {
