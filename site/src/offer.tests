@@ -1,5 +1,8 @@
 import random
 import ./dictionary { hidden_words }
+import ./jumps { Goal }
+import ./rail { reach }
+import ./spark { air_drag }
 
 const characters = "abcdefghijklmnopqrstuvwxyz0123456789&'"
 
@@ -21,9 +24,57 @@ fn letters_visited(offer: Offer) -> Text {
   visited
 }
 
-fn has_route(name: Str, word: Str) -> Bool {
-  _ = Offer.find(Sign(name), word) catch _ { return false }
+// Returns none for a spark that's in the air or has fallen.
+fn resting_place(run: Run) -> Goal? {
+  match run.spark {
+    :riding(ride) => :foothold(ride.foothold)
+    :home => :star
+    else => none
+  }
+}
+
+// Jumps, and lets go of the arrow once the spark would drift the rest of the way.
+fn lands_on(goal: Goal, takeoff: Run, course: Course) -> Bool {
+  var run = takeoff.stepped(Input { jumps: true }, course)
+  while run.spark is :flying(flight) {
+    is_short = flight.position.x + flight.velocity.x / air_drag < goal.x(course)
+    run.step(Input { steer: if is_short { :forward } else { :still } }, course)
+  }
+
+  takeoff.spark is :riding(_) and resting_place(run) == goal
+}
+
+// Tries each jump up to five ticks early and late. The search does that too, but before it has
+// added the later brackets, which could be in the way.
+fn forgives_bad_timing(offer: Offer) -> Bool {
+  var moments: List<Run> = [Run(offer.course)]
+  for tick, input in offer.route { moments.push(moments[tick].stepped(input, offer.course)) }
+
+  for tick, input in offer.route {
+    if not input.jumps { continue }
+    goal = moments[tick + 1..].filter_map(resting_place)[0]
+    var takeoff = copy moments.get(tick - 5) else return false
+    for moment in tick - 5..=tick + 5 {
+      if not lands_on(goal, takeoff, offer.course) { return false }
+      takeoff.step(Input { steer: offer.route[min(moment, tick - 1)].steer }, offer.course)
+    }
+  }
+
   true
+}
+
+fn has_fair_route(name: Str, word: Str) -> Bool {
+  offer = Offer.find(Sign(name), word) catch _ { return false }
+  forgives_bad_timing(offer) and has_clear_brackets(offer.course)
+}
+
+// A spark on a bracket isn't looking for tubes, so it would run through one that was in its way.
+fn has_clear_brackets(course: Course) -> Bool {
+  course.brackets.all(bracket => {
+    course.sign.letters.all(
+      letter => not bracket.points.any(point => letter.tube.is_within(reach, point))
+    )
+  })
 }
 
 test "a route lands on every spare letter, and on no other" {
@@ -47,10 +98,13 @@ test "no bracket runs into a letter" {
   }
 }
 
+// The last bracket here once ended within reach of the pink 8.
+expect has_fair_route("z2 38xg16ykj6", "z238xg")
+
 test "the best words in real names all have routes" {
   set_time_limit(120s)
   name = each("starlite motel", "blue swallow motel", "sleepy hollow lodge", "bob's route 66 inn")
-  expect hidden_words(name)[..8].filter(word => not has_route(name, word)) == []
+  expect hidden_words(name)[..8].filter(word => not has_fair_route(name, word)) == []
 }
 
 test "every character can be jumped from, over and onto" {
@@ -58,7 +112,7 @@ test "every character can be jumped from, over and onto" {
   var stuck = List<Text>()
   for c in characters.chars {
     for (name, word) in [("{c}le", "l"), ("e{c}o", "{c}"), ("ol{c}", "l"), ("{c} {c}", "{c}")] {
-      if not has_route(name, word) { stuck.push(name) }
+      if not has_fair_route(name, word) { stuck.push(name) }
     }
   }
 
@@ -68,7 +122,7 @@ test "every character can be jumped from, over and onto" {
 test "the longest sign can keep all but one of its letters" {
   set_time_limit(120s)
   letter = each("m", "l")
-  expect has_route(letter.repeat(24), letter.repeat(23))
+  expect has_fair_route(letter.repeat(24), letter.repeat(23))
 }
 
 test "any letters of any name can be kept" {
@@ -82,7 +136,7 @@ test "any letters of any name can be kept" {
       if dice.below(2) == 0 { word.push_char(character) }
     }
 
-    if 0 < word.size < 12 and not has_route(name, word) { stuck.push((name, word)) }
+    if 0 < word.size < 12 and not has_fair_route(name, word) { stuck.push((name, word)) }
   }
 
   expect stuck == []

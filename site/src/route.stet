@@ -3,7 +3,7 @@
 import ./course { Course, bracket }
 import ./jumps { Goal, find_arc, find_jump }
 import ./point { Point }
-import ./rail { Rail }
+import ./rail { Rail, reach }
 import ./run { Run }
 import ./spark { Input }
 
@@ -67,7 +67,7 @@ fn Planner.add_bracket_toward(edit self, goal: Goal) -> Bool {
 
 // Makes a bracket that's centered at x, and clear of the letters below it.
 fn bracket_over(x: F64, course: Course) -> Rail {
-  margin = bracket_length / 2.0 + 12.0
+  margin = bracket_length / 2.0 + reach + 1.0
   var y = lowest_bracket
   for letter in course.sign.letters {
     bounds = letter.tube.bounds
