@@ -115,7 +115,7 @@ pub fn pattern(character: u8) -> Pattern? {
     '4' => bend(114.0, "M 80 0 L 80 170 L 0 50 L 112 50")
     '5' => bend(102.0, "M 88 170 L 18 170 L 10 94 C 44 120 94 104 94 56 C 94 -12 12 -12 0 28")
     '6' => bend(104.0, "M 82 162 C 30 190 0 120 0 62 C 0 -20 94 -18 94 54 C 94 118 26 116 14 66")
-    '7' => bend(96.0, "M 0 150 C 10 186 56 156 96 170 C 62 120 40 60 34 0")
+    '7' => bend(110.0, "M 0 150 C 10 186 56 156 96 170 C 62 120 40 60 34 0")
     '8' => bend(
       104.0,
       "M 84 136 C 84 182 12 182 12 134 C 12 92 96 88 96 42 C 96 -14 0 -14 0 42"

@@ -119,6 +119,11 @@ test "every character can be jumped from, over and onto" {
   expect stuck == []
 }
 
+test "there's room to drop onto an apostrophe beside a pink 7" {
+  (name, word) = each(("aa 7's", "aa7"), ("bm7's", "m7s"), ("y8dwjw4sb7'9", "8jwsb79"))
+  expect has_fair_route(name, word)
+}
+
 test "the longest sign can keep all but one of its letters" {
   set_time_limit(120s)
   letter = each("m", "l")
