@@ -1,5 +1,6 @@
 import test_tabs { BrowserTab, css, wait }
 import ./helpers { jump_past, start_game, status }
+import ./sign { Sign }
 
 with test_tabs
 
@@ -38,4 +39,21 @@ test "neither the page's own run nor a wrong word sets a time" {
   tab.click("Show me")
   wait(10s)
   expect tab.is_visible("The sign says “n”") and tab.count(css(".best")) == 0
+}
+
+test "a fall that leaves the word can be shared, but sets no time" {
+  tab = start_game("M a", "a")
+  jump_past(tab, 50.0)
+  tab.press("space")
+  wait(2s)
+  expect tab.is_visible("The sign says “a”") and tab.is_visible("Copy link")
+  expect status(tab) == "That's the word, but the spark fell. Reach the star to set a time."
+}
+
+fn key_for(name: Str, word: Str) -> Text { key_of(Offer.find(Sign(name), word)) }
+
+test "two offers share a best time just when they share a course" {
+  expect key_for("Mam", "am") == key_for("mam", "a m")
+  expect key_for("Mam", "am") != key_for("Ham", "am")
+  expect key_for("Mam", "am") != key_for("M am", "am")
 }

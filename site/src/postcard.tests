@@ -5,6 +5,15 @@ test "a postcard comes back from its link as it was" {
   expect (back.sign.name, back.lit, back.message) == (card.sign.name, card.lit, "b & i")
 }
 
+test "whatever was typed and burned, the link is read back" (typed: Text, switches: List<Bool>) {
+  sign = Sign("b's & 6{typed}")
+  lit = List.filled_by(sign.letters.size, place => switches.get(place) else true)
+  spaced_out = sign.reading(lit).bytes.map(letter => "{Char(letter)}").join(" ")
+  back =
+    Postcard.from_query(Postcard(sign, lit, spaced_out).query()) else panic("the link wasn't read")
+  expect (back.sign.name, back.lit, back.message) == (sign.name, lit, spaced_out)
+}
+
 expect Postcard.from_query("name=motel&lit=10110&says=hello")?.message == "mte"
 
 test "a damaged link is refused" {

@@ -1,5 +1,5 @@
 import test_tabs { BrowserTab, css, open_tab, wait }
-import ./helpers { jump_past, start_game, status, tubes }
+import ./helpers { jump_past, open_motel, start_game, status, tubes }
 
 with test_tabs
 
@@ -17,6 +17,16 @@ test "a friend who opens the link sees the same survivors" {
   friend = open_tab("/?" + (tab.copied()?.cut('?').1 else ""), browser: "friend")
   expect tubes(friend, "") == "ns" and tubes(friend, ".lit") == "s"
   expect friend.is_visible("The sign says “s”")
+}
+
+test "a link keeps the spaces of a message that was won" {
+  tab = open_motel("Ham")
+  tab.type("Your own message", "a m")
+  tab.set_frame_rate(10)
+  tab.click("Show me")
+  wait(10s)
+  tab.click("Copy link")
+  expect tab.copied()?.cut('?').1 == "name=ham&lit=011&says=a+m"
 }
 
 test "the friend can play the same sign, and go back to the one they were sent" {

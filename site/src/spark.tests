@@ -118,6 +118,13 @@ test "a bracket lets the spark jump off, and catches it again" {
   expect after(60, airborne, Input {}, course, [true]) == start
 }
 
+test "a bracket doesn't catch a spark that's still rising, however slowly" {
+  (speed_down, is_caught) = each((-30.0, false), (-20.0, true))  // Gravity adds 24 in a tick.
+  flight = Flight { position: Point { x: -200.0, y: -110.0 }, velocity: Point { y: speed_down } }
+  spark = Spark.flying(flight).next(Input {}, Course(Sign("a"), []), [true])
+  expect (spark is :riding(_)) == is_caught
+}
+
 test "there's no jumping in the air" {
   course = Course(Sign("a"), [])
   airborne = Spark.flying(Flight { position: Point { y: -300.0 } })
