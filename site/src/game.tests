@@ -54,3 +54,15 @@ test "the game knows when to run on, when to jump, and when a letter was missed"
   expect played(offer, hops(offer, [first, second, third])).situation() == :must_jump
   expect played(offer, hops(offer, [first, third])).situation() == :skipped_spare
 }
+
+test "a player who stops on the last blue letter of “steel” can still reach the star" {
+  offer = offer_of("Starlite Motel", "steel")
+  var game = Game(offer)
+  while game.run.spark.letter() != 10 { game.advance(offer.route[game.ticks], 0.5) }
+  for _ in 0..30 { game.advance(Input {}, 0.5) }
+
+  last_bracket = Goal.foothold(:bracket(offer.course.brackets.size - 1))
+  expect [Goal.star, last_bracket].any(goal => {
+    goal.x(offer.course) > game.trail[0].x and find_jump(game.run, goal, offer.course) is not none
+  })
+}
