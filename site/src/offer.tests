@@ -34,14 +34,18 @@ fn resting_place(run: Run) -> Goal? {
 }
 
 // Jumps, and lets go of the arrow once the spark would drift the rest of the way.
-fn lands_on(goal: Goal, takeoff: Run, course: Course) -> Bool {
+fn jumped_toward(goal: Goal, takeoff: Run, course: Course) -> Run {
   var run = takeoff.stepped(Input { jumps: true }, course)
   while run.spark is :flying(flight) {
     is_short = flight.position.x + flight.velocity.x / air_drag < goal.x(course)
     run.step(Input { steer: if is_short { :forward } else { :still } }, course)
   }
 
-  takeoff.spark is :riding(_) and resting_place(run) == goal
+  run
+}
+
+fn lands_on(goal: Goal, takeoff: Run, course: Course) -> Bool {
+  takeoff.spark is :riding(_) and resting_place(jumped_toward(goal, takeoff, course)) == goal
 }
 
 // Tries each jump up to five ticks early and late. The search does that too, but before it has
@@ -63,9 +67,49 @@ fn forgives_bad_timing(offer: Offer) -> Bool {
   true
 }
 
+// Lists the footholds that the route goes on to, and then the star.
+fn stops(offer: Offer) -> List<Goal> {
+  var run = Run(offer.course), goals = List<Goal>()
+  for input in offer.route {
+    before = resting_place(run)
+    run.step(input, offer.course)
+    if resting_place(run) is some(goal) and goal != before { goals.push(goal) }
+  }
+
+  goals
+}
+
+// Goes back to the start of the rail, stops there, and runs at the goal. If that takes a jump, it
+// has to work at 11 ticks in a row, and `timing` says which of those to take.
+fn from_a_stand(start: Run, goal: Goal, timing: Int, course: Course) -> Run? {
+  var run = copy start, takeoffs = List<Run>()
+  while run.spark is :riding(ride) and (ride.along > 0.0 or ride.speed != 0.0) {
+    run.step(Input { steer: if ride.along > 0.0 { :back } else { :still } }, course)
+  }
+
+  for _ in 0..300 {
+    if resting_place(run) == goal { return run }
+    if lands_on(goal, run, course) { takeoffs.push(run) } else { takeoffs.clear() }
+    if takeoffs.size == 11 { return jumped_toward(goal, takeoffs[timing], course) }
+    run.step(Input { steer: :forward }, course)
+  }
+
+  none
+}
+
+// Plays the whole course as someone who stops on every foothold, and mistimes every jump.
+fn forgives_pauses(offer: Offer) -> Bool {
+  var run = Run(offer.course)
+  for count, goal in stops(offer) {
+    run = from_a_stand(run, goal, count % 2 * 10, offer.course) else return false
+  }
+
+  run.spark is :home and run.lit == offer.course.needed
+}
+
 fn has_fair_route(name: Str, word: Str) -> Bool {
   offer = Offer.find(Sign(name), word) catch _ { return false }
-  forgives_bad_timing(offer) and has_clear_brackets(offer.course)
+  forgives_bad_timing(offer) and forgives_pauses(offer) and has_clear_brackets(offer.course)
 }
 
 // A spark on a bracket isn't looking for tubes, so it would run through one that was in its way.
