@@ -26,14 +26,13 @@ pub fn Goal.x(self, course: Course) -> F64 {
   }
 }
 
-// Returns the inputs that take the spark from its foothold to the goal, in a single jump. It tries
-// running straight on, and then backing up for a longer run.
+// Returns the inputs that take the spark from its foothold to the goal, in a single jump. They run
+// straight on if that works, and otherwise back up for a longer run.
 pub fn find_jump(run: Run, goal: Goal, course: Course) -> List<Input>? {
-  if running_jump(run, goal, course) is some(inputs) { return inputs }
-
+  // A player may land elsewhere or stop, but can always back up, so it has to work from there.
   retreat = ride_to_end(run, :back, course)
   jump = try running_jump(try retreat.last(), goal, course)
-  holding(:back, retreat.size - 1) + jump
+  running_jump(run, goal, course) else (holding(:back, retreat.size - 1) + jump)
 }
 
 // Returns the inputs that run off the end of a tube and arc to the goal, if that's where it leads.
