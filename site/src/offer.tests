@@ -168,6 +168,11 @@ test "there's room to drop onto an apostrophe beside a pink 7" {
   expect has_fair_route(name, word)
 }
 
+test "there's room to drop onto an apostrophe beside a pink d" {
+  (name, word) = each(("'d'", "'d"), ("rn653d' 9jy", "rn653d"))
+  expect has_fair_route(name, word)
+}
+
 test "the longest sign can keep all but one of its letters" {
   set_time_limit(120s)
   letter = each("m", "l")
