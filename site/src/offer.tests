@@ -173,6 +173,21 @@ test "there's room to drop onto an apostrophe beside a pink d" {
   expect has_fair_route(name, word)
 }
 
+// A neighbor that overhangs a letter is in the way only from some takeoffs, so this tries several.
+test "every character can be landed on after every pink one" {
+  set_time_limit(120s)
+  approach = each("'", "l", "53")
+  var stuck = List<Text>()
+  for pink in characters.chars {
+    for blue in characters.chars {
+      name = "{approach}{pink}{blue}"
+      if not has_fair_route(name, "{approach}{pink}") { stuck.push(name) }
+    }
+  }
+
+  expect stuck == []
+}
+
 test "the longest sign can keep all but one of its letters" {
   set_time_limit(120s)
   letter = each("m", "l")
