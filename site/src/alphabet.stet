@@ -127,7 +127,9 @@ pub fn pattern(character: u8) -> Pattern? {
       "M 120 84 C 104 -18 0 -20 0 42 C 0 90 84 102 84 144 C 84 182 26 182 26 140"
         + " C 26 100 90 24 130 0",
     )
-    '\'' => bend(34.0, "M 4 150 C -8 150 -6 168 6 168 C 24 168 18 130 -2 116")
+
+    // The room on its left lets the spark drop past the top of a d.
+    '\'' => bend(48.0, "M 18 150 C 6 150 8 168 20 168 C 38 168 32 130 12 116")
     else => none
   }
 }
