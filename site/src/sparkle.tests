@@ -48,3 +48,13 @@ test "the aim isn't green for a jump that skips a blue letter" {
   wait(1s)
   expect status(tab) == "You've run out of room. Go back a little for a run-up."
 }
+
+test "the aim isn't green for a jump from a standstill that ends in a fall" {
+  tab = start_game("I on", "n")
+  jump_past(tab, 0.0)
+  landing = tab.attribute(css(".aim"), "data-landing")
+  tab.press("space")
+  wait(3s)
+  expect tab.is_visible("The spark fell")
+  expect landing == "nowhere"
+}
