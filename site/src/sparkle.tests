@@ -21,6 +21,29 @@ test "the spark comes down where the aim says, and its color tells what's there"
   expect (spark_at(tab).x - x).hypot(spark_at(tab).y - y) < 30.0
 }
 
+test "whichever arrow is held, if any, a jump ends at the aim's mark" {
+  set_time_limit(120s)
+  tab = start_game("M on", "n")
+  if each(false, true) { jump_past(tab, 50.0) }
+  tab.key_down("right")
+  wait(each(0ms, 300ms))
+  tab.key_up("right")
+  for key in each(List<Text>(), ["left"], ["right"]) { tab.key_down(key) }
+  wait(50ms)
+
+  end = Point { x: mark(tab, "cx"), y: mark(tab, "cy") }
+  tab.press("space")
+  wait(100ms)
+  var last_seen = spark_at(tab)
+  while status(tab).starts_with("Steer in the air") {
+    last_seen = spark_at(tab)
+    wait(5ms)
+  }
+
+  // It's drawn up to two ticks behind, and can fall 15 in each.
+  expect last_seen.distance(end) < 35.0
+}
+
 test "the aim warns of a jump into nothing" {
   tab = start_game("Ns", "s")
   jump_past(tab, 0.0)
