@@ -30,10 +30,8 @@ pub view Sparkle(game: Game, position: Point) {
   </g>
 }
 
-// A spark at rest shows the jump that it would make to the right.
 pub view AimLine(game: Game, steer: Steer) {
-  live way = if steer == :still and game.run.spark is :riding(_) { Steer.forward } else { steer }
-  live jump = aim(game.run, @way, game.offer.course)
+  live jump = aim(game.run, steer, game.offer.course)
 
   <g class="aim" data-landing={@jump.landing.name}>
     <path d={path_through(@jump.path.reversed())}/>
