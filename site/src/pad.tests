@@ -1,5 +1,5 @@
-import test_tabs { css, wait }
-import ./helpers { spark_at, start_game }
+import test_tabs { BrowserTab, css, wait }
+import ./helpers { jump_past, spark_at, start_game }
 
 with test_tabs
 
@@ -39,4 +39,24 @@ test "the sign and the controls fit on a phone, either way up" {
   tab.resize(width, height)
   expect not tab.overflows_horizontally(css("html"))
   expect tab.bounding_box(css("main")).height <= F64(height)
+}
+
+// Stops within a tenth of a second of the spark's reaching the star.
+fn win_s_from_ns(tab: BrowserTab) {
+  jump_past(tab, 0.0)
+  tab.key_down("right")
+  wait(500ms)
+  while spark_at(tab).y > -80.0 { wait(20ms) }
+  tab.press("space")
+  while tab.count(css("#spark")) == 1 { wait(100ms) }
+}
+
+test "a tap on Jump that comes just too late doesn't wipe the finished sign" {
+  tab = start_game("Ns", "s")
+  tab.resize(360, 640)
+  button = tab.bounding_box("Jump")
+  win_s_from_ns(tab)
+  tab.finger_down(css("main"), button.x + button.width / 2.0, button.y + button.height / 2.0)
+  tab.finger_up()
+  expect tab.is_visible("The sign says “s”")
 }
