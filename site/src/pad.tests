@@ -51,12 +51,23 @@ fn win_s_from_ns(tab: BrowserTab) {
   while tab.count(css("#spark")) == 1 { wait(100ms) }
 }
 
-test "a tap on Jump that comes just too late doesn't wipe the finished sign" {
+test "no tap on the pad that comes just too late wipes the finished sign" {
+  set_time_limit(120s)
+  (width, height) = each((360, 640), (740, 360), (1024, 768))
   tab = start_game("Ns", "s")
-  tab.resize(360, 640)
-  button = tab.bounding_box("Jump")
+  tab.resize(width, height)
+  buttons = ["Run back", "Run on", "Jump"].map(label => tab.bounding_box(label))
   win_s_from_ns(tab)
-  tab.finger_down(css("main"), button.x + button.width / 2.0, button.y + button.height / 2.0)
-  tab.finger_up()
-  expect tab.is_visible("The sign says “s”")
+  for _ in 0..2 {
+    for button in buttons {
+      tab.finger_down(css("main"), button.x + button.width / 2.0, button.y + button.height / 2.0)
+      tab.finger_up()
+      expect tab.is_visible("The sign says “s”")
+    }
+
+    wait(500ms)
+  }
+
+  tab.tap("Change the sign")
+  expect tab.is_visible("Light the spark")
 }
