@@ -116,6 +116,7 @@ h1 {
 
 .result-panel { display: flex; flex-wrap: wrap; gap: 1rem 2rem; align-items: center; }
 .result-panel .actions { flex: 1 1 auto; }
+.result-panel .arriving { opacity: 0.4; pointer-events: none; }
 .result-panel h2 { font-size: 1.7rem; }
 .result-panel p { margin-top: 0.3rem; font-size: 1rem; }
 

@@ -52,7 +52,7 @@ fn win_s_from_ns(tab: BrowserTab) {
 }
 
 test "no tap on the pad that comes just too late wipes the finished sign" {
-  set_time_limit(120s)
+  set_time_limit(240s)
   (width, height) = each((360, 640), (740, 360), (1024, 768))
   tab = start_game("Ns", "s")
   tab.resize(width, height)

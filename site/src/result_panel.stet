@@ -28,12 +28,20 @@ fn verdict(game: Game, outcome: Outcome) -> Text {
 }
 
 pub view ResultPanel(game: Game, outcome: Outcome) {
+  // These buttons take the pad's place, so they wait for a thumb that's still steering to stop.
+  var is_arriving = true
+
+  task arrive {
+    await sleep(800ms)
+    @is_arriving = false
+  }
+
   <div class="result-panel">
     <div>
       <h2>{headline(game, outcome)}</h2>
       <p role="status">{verdict(game, outcome)}<BestTime offer={game.offer.value}/></p>
     </div>
-    <div class="actions">
+    <div class="actions" class.arriving={@is_arriving}>
       if outcome != :fell {
         <ShareButtons
           card={Postcard(game.offer.course.sign, game.run.lit, game.offer.word)}
