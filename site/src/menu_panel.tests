@@ -82,3 +82,11 @@ test "the page has other motels to try" {
   tab.click("Try another motel")
   expect tab.value("Motel name") == "Sea Mist Lodge" and tubes(tab, ".lit") == "seamistlodge"
 }
+
+test "a refused message is offered once the name has been mended" {
+  tab = open_motel("Golden Horse")
+  tab.type("Your own message", "go home")
+  expect status(tab) == "Those letters aren't all in the name, in that order."
+  tab.type("Motel name", "Golden Horse Motel")
+  expect tubes(tab, ".needed") == "gohome"
+}
