@@ -90,3 +90,17 @@ test "a refused message is offered once the name has been mended" {
   tab.type("Motel name", "Golden Horse Motel")
   expect tubes(tab, ".needed") == "gohome"
 }
+
+test "typing in one field never changes the other, and the order doesn't matter" {
+  (name, message) = (each("", "Plant", "Slate Inn", "Motel"), each("La T", "tap", "plant", "?"))
+  name_first = open_motel(name)
+  name_first.type("Your own message", message)
+
+  message_first = open_tab("/")
+  message_first.type("Your own message", message)
+  message_first.type("Motel name", name)
+  wait(1s)
+  expect message_first.value("Your own message") == message
+  expect name_first.value("Motel name") == name
+  expect message_first.screen() == name_first.screen()
+}
