@@ -42,15 +42,13 @@ fn try_message(on: Sign, typed: Str) -> OwnMessage {
 pub fn set_name(typed: Str) {
   is_new_sign = Sign(typed).name != @sign.name
   @typed_name = typed
-  if is_new_sign {
-    @typed_message = ""
-    find_offers()
-  }
+  if is_new_sign { find_offers() }
 }
 
 pub fn next_sample() {
   current = sample_names.find(@typed_name) else -1
   set_name(sample_names[(current + 1) % sample_names.size])
+  @typed_message = ""
 }
 
 pub fn set_message(typed: Str) { @typed_message = typed }

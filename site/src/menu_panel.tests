@@ -79,7 +79,9 @@ test "a message is told of its missing tubes, whether it's offered or refused" {
 
 test "the page has other motels to try" {
   tab = open_tab("/")
+  tab.type("Your own message", "go home")
   tab.click("Try another motel")
+  expect tab.value("Your own message") == ""
   expect tab.value("Motel name") == "Sea Mist Lodge" and tubes(tab, ".lit") == "seamistlodge"
 }
 
