@@ -17,10 +17,11 @@ fn headline(game: Game, outcome: Outcome) -> Text {
 }
 
 fn verdict(game: Game, outcome: Outcome) -> Text {
+  time = game.seconds.to_fixed(1)
   page_time = game.offer.route_seconds().to_fixed(1)
   match outcome {
-    :won if play.driver == :page => "The page took {page_time} seconds. Can you beat that?"
-    :won => "You burned it out in {game.seconds.to_fixed(1)} seconds. The page takes {page_time}."
+    :won if play.driver == :page => "The page took {time} seconds. Can you beat that?"
+    :won => "You burned it out in {time} seconds. The page takes {page_time}."
     :spelled_but_fell => "That's the word, but the spark fell. Reach the star to set a time."
     :misspelled => "You were going for “{game.offer.word}”."
     :fell => "A dark letter won't hold it. Let go of the arrow over a lit one to drop onto it."
