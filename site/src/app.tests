@@ -62,3 +62,10 @@ test "the bracket and the star are drawn where the spark finds them" {
   // The letters are 188 and 118 wide and 18 apart, and the star is 190 past them.
   expect tab.attribute(css(".star"), "transform") == "translate(514 -70)"
 }
+
+test "the widest name and message fit on a small phone" {
+  tab = open_motel("m".repeat(24))
+  tab.resize(320, 640)
+  tab.type("Your own message", "m".repeat(23))
+  expect not tab.overflows_horizontally(css("html"))
+}
