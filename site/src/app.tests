@@ -63,9 +63,19 @@ test "the bracket and the star are drawn where the spark finds them" {
   expect tab.attribute(css(".star"), "transform") == "translate(514 -70)"
 }
 
-test "the widest name and message fit on a small phone" {
+test "the widest name and message fit on every screen of a small phone" {
+  set_time_limit(120s)
   tab = open_motel("m".repeat(24))
   tab.resize(320, 640)
   tab.type("Your own message", "m".repeat(23))
+  tab.set_frame_rate(10)
+  for button in ["Show me", "Change the sign", "Light the spark"] {
+    expect not tab.overflows_horizontally(css("html"))
+    tab.click(button)
+    wait(if button == "Show me" { 30s } else { 1s })
+  }
+
   expect not tab.overflows_horizontally(css("html"))
+  tab.visit("/?name={"m".repeat(24)}&lit={"1".repeat(23)}0")
+  expect tab.is_visible("Try this sign") and not tab.overflows_horizontally(css("html"))
 }
