@@ -54,7 +54,7 @@ h1 {
   border-top: 1px solid #2c2444;
 }
 
-.panel :is(p, h2, dl) { margin: 0; }
+.panel :is(p, h2, dl) { margin: 0; overflow-wrap: anywhere; }
 
 .caption {
   color: #b3a9cf;
@@ -106,7 +106,7 @@ h1 {
 .play-panel { display: grid; grid-template-columns: 1fr auto; gap: 0.8rem 2rem; align-items: center; }
 .score { display: flex; gap: 2rem; }
 .score dd { margin: 0; font-size: 1.6rem; line-height: 1.2; font-variant-numeric: tabular-nums; }
-.target, .result-panel h2 { color: #ffd9ea; text-shadow: 0 0 0.6em #ff4f9e; overflow-wrap: anywhere; }
+.target, .result-panel h2 { color: #ffd9ea; text-shadow: 0 0 0.6em #ff4f9e; }
 .advice { grid-area: 2 / 1; font-size: 1rem; }
 .play-panel .actions { grid-area: 2 / 2; }
 

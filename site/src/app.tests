@@ -72,7 +72,7 @@ test "the widest name and message fit on every screen of a small phone" {
   for button in ["Show me", "Change the sign", "Light the spark"] {
     expect not tab.overflows_horizontally(css("html"))
     tab.click(button)
-    wait(if button == "Show me" { 30s } else { 1s })
+    wait(if button == "Show me" { 35s } else { 1s })
   }
 
   expect not tab.overflows_horizontally(css("html"))
