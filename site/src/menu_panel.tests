@@ -77,6 +77,11 @@ test "a message is told of its missing tubes, whether it's offered or refused" {
   expect tab.count(css(".warning")) == 0
 }
 
+test "an invisible character that's left out is given a name" {
+  tab = open_motel("Mo\u{200b}tel!")
+  expect tab.texts(css(".warning")) == ["The sign shop has no tube for U+200B !"]
+}
+
 test "the page has other motels to try" {
   tab = open_tab("/")
   tab.type("Your own message", "go home")

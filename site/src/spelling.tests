@@ -1,4 +1,5 @@
 expect tidy("  Bob’s  Café-MOTEL 6! ") == "bob's cafe motel 6"
+expect tidy("Rock ‘n’ Roll—Inn\u{202f}6") == "rock 'n' roll inn 6"
 expect tidy("月 ?") == ""
 expect left_out("Oh!! Señor 月") == ["!", "月"]
 expect letters_of("el rey") == "elrey".bytes
