@@ -1,4 +1,5 @@
 import test_tabs { css, open_tab, role, wait }
+import unicode
 import ./helpers { open_motel, status, tubes }
 
 with test_tabs
@@ -80,6 +81,17 @@ test "a message is told of its missing tubes, whether it's offered or refused" {
 test "an invisible character that's left out is given a name" {
   tab = open_motel("Mo\u{200b}tel!")
   expect tab.texts(css(".warning")) == ["The sign shop has no tube for U+200B !"]
+}
+
+test "whatever is pasted, all of its warning can be seen" {
+  codes = List.filled_by(0x3100, code => code) + [0xfe0f, 0xfeff, 0xe0020]
+  tab = open_motel(codes.filter_map(code => Char.of(u32(code))).map(typed => "{typed}").join(""))
+  warning = tab.texts(css(".warning")).join(" ")
+  unseen = warning.chars.list().filter(shown => {
+    unicode.char_width(shown) == 0 or unicode.is_default_ignorable(shown)
+  })
+
+  expect warning.contains("no tube for") and unseen.size == 0
 }
 
 test "the page has other motels to try" {

@@ -23,7 +23,8 @@ test "a typed character gets a tube, parts two words or is reported, and only on
     character = Char.of(u32(code)) else panic("these are all characters")
     typed = "1{character}1"
     name = Sign(typed).name
-    expect (name == "1 1") == " \t\u{a0}-_/".contains("{character}")
+    is_dash = character is '-' | '\u{2010}'..='\u{2015}'
+    expect (name == "1 1") == (character.is_space() or is_dash or character is '_' | '/')
     expect left_out(typed) == if name == "11" { ["{character}"] } else { [] }
   }
 }
