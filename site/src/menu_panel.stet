@@ -1,5 +1,6 @@
 // The controls for naming the motel and choosing a word.
 import icons { Icon }
+import unicode
 import ./best_times { BestTime }
 import ./menu
 import ./offer { Offer, Refusal }
@@ -74,8 +75,14 @@ view NameField() {
   </div>
 }
 
+// A character that shows nothing by itself goes by its number.
+fn legible(character: Char) -> Text {
+  is_unseen = unicode.char_width(character) == 0 or unicode.is_default_ignorable(character)
+  if is_unseen { "U+{Int(character).hex(4).upper_ascii()}" } else { "{character}" }
+}
+
 view MissingTubes(typed: Str) {
-  live missing = left_out(typed)
+  live missing = left_out(typed).join("").chars.list().map(legible)
 
   if not @missing.is_empty() {
     <small class="warning" role="alert">"The sign shop has no tube for {@missing.join(" ")}"</small>

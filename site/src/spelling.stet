@@ -7,8 +7,8 @@ pub const max_letters = 24
 fn bent(typed: Char) -> Text {
   match typed {
     'a'..='z' | 'A'..='Z' | '0'..='9' | '&' => "{typed}".lower_ascii()
-    '\'' | '’' => "'"
-    ' ' | '\t' | '\u{a0}' | '-' | '_' | '/' => " "
+    '\'' | '‘' | '’' => "'"
+    '-' | '\u{2010}'..='\u{2015}' | '_' | '/' => " "  // The range has the typeset dashes.
     'à'..='å' | 'À'..='Å' => "a"
     'è'..='ë' | 'È'..='Ë' => "e"
     'ì'..='ï' | 'Ì'..='Ï' => "i"
@@ -17,7 +17,7 @@ fn bent(typed: Char) -> Text {
     'ç' | 'Ç' => "c"
     'ñ' | 'Ñ' => "n"
     'ß' => "ss"
-    else => ""
+    else => if typed.is_space() { " " } else { "" }
   }
 }
 
