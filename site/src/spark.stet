@@ -82,11 +82,36 @@ pub fn Spark.next(self, input: Input, course: Course, lit: [Bool]) -> Spark {
     is_one_stride(was.position, now.position)
   }
 
+  // Running never skips a letter or ends a run, so a pink letter has to be cleared in the air.
+  claim if self is :riding(was) {
+    match result {
+      :riding(now) => now.foothold == was.foothold or are_neighbors(was.foothold, now.foothold)
+      :flying(_) => input.jumps
+      :fallen(_) | :home => false
+    }
+  }
+
+  // Nothing bounces the spark or holds it up, and a flight only ends on what it has come to.
+  claim if self is :flying(was) { may_become(was.next(input.steer, course), result, course) }
+
   match self {
     :riding(ride) if input.jumps => :flying(ride.jump(course))
     :riding(ride) => :riding(ride.next(input.steer, course, lit))
     :flying(flight) => flight.next(input.steer, course).land(course, lit)
     :fallen(_) | :home => self
+  }
+}
+
+spec fn are_neighbors(one: Foothold, other: Foothold) -> Bool {
+  (one, other) is (:letter(place), :letter(other_place)) and (place - other_place).abs() == 1
+}
+
+spec fn may_become(flight: Flight, spark: Spark, course: Course) -> Bool {
+  match spark {
+    :flying(now) => identical(now, flight)
+    :riding(ride) => course.rail(ride.foothold).is_within(reach, flight.position)
+    :home => flight.position.distance(course.star()) <= star_radius
+    :fallen(_) => flight.position.y > bottom_edge
   }
 }
 
@@ -140,6 +165,10 @@ fn arc_across(from: Foothold, speed: F64, course: Course, lit: [Bool]) -> Ride? 
 
 fn Flight.next(self, steer: Steer, course: Course) -> Flight {
   claim if is_on_course(@position, course) { is_one_stride(@position, result.position) }
+
+  // Gravity pulls at every tick, whatever the spark is passing.
+  claim result.velocity.y > @velocity.y or result.velocity.y == fastest_fall
+  claim identical(result.position.y, @position.y + result.velocity.y * tick)
 
   velocity = Point {
     x: drift(@velocity.x, steer),
