@@ -69,7 +69,7 @@ test "the aim isn't green for a jump that skips a blue letter" {
   wait(700ms)
   expect tab.attribute(css(".aim"), "data-landing") == "too_far"
   wait(1s)
-  expect status(tab) == "You've run out of room. Go back a little for a run-up."
+  expect status(tab) == "You've run out of room. Go all the way back for a run-up."
 }
 
 test "the aim isn't green for a jump from a standstill that ends in a fall" {
