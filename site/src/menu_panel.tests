@@ -85,7 +85,9 @@ test "an invisible character that's left out is given a name" {
 
 test "whatever is pasted, all of its warning can be seen" {
   codes = List.filled_by(0x3100, code => code) + [0xfe0f, 0xfeff, 0xe0020]
-  tab = open_motel(codes.filter_map(code => Char.of(u32(code))).map(typed => "{typed}").join(""))
+  pasted = codes.filter_map(code => Char.of(u32(code))).map(character => "{character}").join("")
+  tab = open_motel("")
+  tab.paste("Motel name", pasted)
   warning = tab.texts(css(".warning")).join(" ")
   unseen = warning.chars.list().filter(shown => {
     unicode.char_width(shown) == 0 or unicode.is_default_ignorable(shown)
