@@ -125,3 +125,9 @@ test "typing in one field never changes the other, and the order doesn't matter"
   expect name_first.value("Motel name") == name
   expect message_first.screen() == name_first.screen()
 }
+
+test "a warning about a full stop doesn't read as a broken sentence" {
+  tab = open_motel("St. Mary's Inn")
+  expect tubes(tab, "") == "stmary'sinn"
+  expect tab.texts(css(".warning")) == ["The sign shop has no tube for “.”"]
+}
