@@ -131,3 +131,12 @@ test "a warning about a full stop doesn't read as a broken sentence" {
   expect tubes(tab, "") == "stmary'sinn"
   expect tab.texts(css(".warning")) == ["The sign shop has no tube for “.”"]
 }
+
+test "each character that a warning names has quotation marks of its own, in either field" {
+  typed = `!"#$%()*+,.:;<=>?@[\]^{|}~…“”月❤`
+  tab = open_motel("Plant")
+  tab.type(each("Motel name", "Your own message"), typed)
+  named = tab.texts(css(".warning"))[0].strip_prefix("The sign shop has no tube for ") else ""
+  expect named.words().list().map(word => word.chars.list())
+    == typed.chars.list().map(character => "“{character}”".chars.list())
+}
