@@ -82,7 +82,7 @@ fn legible(character: Char) -> Text {
 }
 
 view MissingTubes(typed: Str) {
-  live missing = left_out(typed).join("").chars.list().map(legible)
+  live missing = left_out(typed).join("").chars.list().map(character => "“{legible(character)}”")
 
   if not @missing.is_empty() {
     <small class="warning" role="alert">"The sign shop has no tube for {@missing.join(" ")}"</small>

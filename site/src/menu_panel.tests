@@ -52,7 +52,7 @@ test "an awkward name gets an explanation" {
   tab.type("Motel name", "Zq!")
   wait(1s)
   expect status(tab).starts_with("No words turned up.")
-  expect tab.is_visible("The sign shop has no tube for !")
+  expect tab.is_visible("The sign shop has no tube for “!”")
   tab.type("Motel name", "x".repeat(25))
   expect tab.is_visible("Only the first 24 letters fit on the sign.")
   tab.type("Motel name", "x".repeat(24))
@@ -63,24 +63,24 @@ test "a name that's too long is told of its missing tubes as well" {
   tab = open_motel("Łódź Grand Central Motor Lodge And Inn")
   expect tubes(tab, "") == "odgrandcentralmotorlodge"
   expect tab.texts(css(".warning"))
-    == ["Only the first 24 letters fit on the sign.", "The sign shop has no tube for Ł ź"]
+    == ["Only the first 24 letters fit on the sign.", "The sign shop has no tube for “Ł” “ź”"]
 }
 
 test "a message is told of its missing tubes, whether it's offered or refused" {
   tab = open_motel("Golden Horse Motel")
   tab.type("Your own message", "gołd")
   expect tubes(tab, ".needed") == "god"
-  expect tab.texts(css(".words .warning")) == ["The sign shop has no tube for ł"]
+  expect tab.texts(css(".words .warning")) == ["The sign shop has no tube for “ł”"]
   tab.type("Your own message", "?!")
   expect status(tab) == "A message needs at least one letter."
-  expect tab.texts(css(".words .warning")) == ["The sign shop has no tube for ? !"]
+  expect tab.texts(css(".words .warning")) == ["The sign shop has no tube for “?” “!”"]
   tab.click("ghost")
   expect tab.count(css(".warning")) == 0
 }
 
 test "an invisible character that's left out is given a name" {
   tab = open_motel("Mo\u{200b}tel!")
-  expect tab.texts(css(".warning")) == ["The sign shop has no tube for U+200B !"]
+  expect tab.texts(css(".warning")) == ["The sign shop has no tube for “U+200B” “!”"]
 }
 
 test "whatever is pasted, all of its warning can be seen" {
