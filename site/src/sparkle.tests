@@ -1,5 +1,5 @@
 import test_tabs { BrowserTab, css, wait }
-import ./helpers { jump_past, spark_at, start_game, status }
+import ./helpers { jump_past, spark_at, start_game, status, tubes }
 
 with test_tabs
 
@@ -80,4 +80,25 @@ test "the aim isn't green for a jump from a standstill that ends in a fall" {
   wait(3s)
   expect tab.is_visible("The spark fell")
   expect landing == "nowhere"
+}
+
+test "at the end of a bracket, a green line comes with the advice to jump" {
+  tab = start_game("Bates Motel", "motel")
+  tab.key_down("right")
+  wait(3s)
+  expect tab.attribute(css(".aim"), "data-landing") == "safe"
+  expect status(tab).starts_with("Jump now")
+  tab.press("space")
+  while spark_at(tab).x < 0.0 or status(tab).starts_with("Steer in the air") { wait(20ms) }
+  expect spark_at(tab).x < 122.0 and status(tab).starts_with("Keep running.")
+  while tubes(tab, ".lit") == "batesmotel" { wait(100ms) }
+  expect tubes(tab, ".lit") == "atesmotel"
+}
+
+test "at the end of a bracket, a red line comes with the advice to go back" {
+  tab = start_game("Golden Horse Motel", "ghost")
+  tab.key_down("right")
+  wait(3s)
+  expect tab.attribute(css(".aim"), "data-landing") == "on_needed" and mark(tab, "cx") < 116.0
+  expect status(tab) == "You've run out of room. Go all the way back for a run-up."
 }
