@@ -14,7 +14,7 @@ pub view Sparkle(game: Game, position: Point) {
       d={path_through([position] + game.trail[1..game.trail.size / share])}
     />
   }
-  <g id="spark" transform="translate({position.x.to_fixed(1)} {position.y.to_fixed(1)})">
+  <g id="spark" class.flying={game.run.spark is :flying(_)} transform="translate({position.x.to_fixed(1)} {position.y.to_fixed(1)})">
     <radialGradient id="spark-light">
       <stop offset="0" stop-color="#ffd45e" stop-opacity="0.95"/>
       <stop offset="0.3" stop-color="#ff9a2e" stop-opacity="0.45"/>
