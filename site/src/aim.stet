@@ -2,12 +2,23 @@
 import ./course { Course }
 import ./point { Point }
 import ./run { Run }
-import ./spark { Input, Steer }
+import ./spark { Input, Spark, Steer }
 
 pub type Landing = safe | too_far | on_needed | nowhere
 
 // The path has a point for each tick.
 pub data Aim { path: List<Point>, landing: Landing }
+
+// What the player has to do now, to follow a green line.
+pub type Cue = jump | carry_on
+
+pub fn Aim.cue(self, spark: Spark) -> Cue? {
+  claim (result is none) == (@landing != :safe)
+  claim (result == :jump) == (@landing == :safe and spark is :riding(_))
+
+  if @landing != :safe { return none }
+  if spark is :riding(_) { :jump } else { :carry_on }
+}
 
 // Follows the spark if it jumps now, or flies on, and is steered the same way until it comes down.
 pub fn aim(from: Run, steer: Steer, course: Course) -> Aim {

@@ -3,7 +3,6 @@ import site
 import widgets/toasts
 import ./best_times
 import ./camera
-import ./controls
 import ./course { Course }
 import ./game { Game }
 import ./keys
@@ -71,9 +70,7 @@ view Stage() {
     frame={camera.following(play.camera_x, play.zoom, @course)}
   >
     if play.is_running and play.game is some(game) {
-      if play.driver == :player and game.situation() != :running {
-        <AimLine game={game} steer={controls.steer}/>
-      }
+      if play.line is some(line) { <AimLine jump={line}/> }
       <Sparkle game={game} position={play.spark_position}/>
     }
   </Scene>

@@ -1,4 +1,5 @@
 // Keeps the game that's being played, and moves it and the camera on with each frame.
+import ./aim { Aim, aim }
 import ./best_times
 import ./controls
 import ./game { Game }
@@ -26,6 +27,16 @@ pub var zoom = 0.0
 pub live is_running = @game is some(game) and not game.run.is_over()
 live tick_seconds = (if options.is_slow { 2.0 } else { 1.0 }) / F64(ticks_per_second)
 live wanted_zoom = if @is_running { 1.0 } else { 0.0 }
+
+// The dotted line and the advice both come from this, so they can't disagree.
+pub live line: Aim? = if @is_running
+    and @driver == :player
+    and @game is some(game)
+    and game.situation() != :running {
+  aim(game.run, controls.steer, game.offer.course)
+} else {
+  none
+}
 
 pub fn start(offer: Frozen<Offer>, driven_by: Driver = :player) {
   fresh = Game(offer)

@@ -1,10 +1,22 @@
 // What's under the sign while the spark is running.
 import icons { Icon }
+import ./aim { Cue }
 import ./game { Game, Situation }
 import ./pad { Pad }
 import ./play
 
-table advice(situation: Situation) -> Str {
+// A green line comes before any other advice.
+fn advice(situation: Situation, cue: Cue?) -> Text {
+  next = instruction(cue else return general_advice(situation))
+  if situation == :touched_needed { "That pink letter is lost. {next}" } else { next }
+}
+
+table instruction(cue: Cue) -> Str {
+  :jump     => "Jump now, while the line is green."
+  :carry_on => "Steer in the air just as you are now."
+}
+
+table general_advice(situation: Situation) -> Str {
   :waiting        => "Run and jump to the star. Touch every blue letter, and no pink one."
   :running        => "Keep running. The spark arcs to the next blue letter by itself."
   :must_jump      => "Run on, and jump when the dotted line is green. If it overshoots, let go."
@@ -23,7 +35,7 @@ pub view PlayPanel(game: Game) {
     </dl>
     <p class="advice" role="status">
       match play.driver {
-        :player => "{advice(game.situation())}"
+        :player => "{advice(game.situation(), play.line?.cue(game.run.spark))}"
         :page => "These are the jumps that the page found."
       }
     </p>

@@ -1,9 +1,8 @@
 // Draws the spark, and where it would land.
-import ./aim { aim }
+import ./aim { Aim }
 import ./game { Game }
 import ./neon { path_through }
 import ./point { Point }
-import ./spark { Steer }
 
 pub view Sparkle(game: Game, position: Point) {
   // Shorter, wider strokes lie on top of longer ones, so that the trail tapers.
@@ -14,7 +13,11 @@ pub view Sparkle(game: Game, position: Point) {
       d={path_through([position] + game.trail[1..game.trail.size / share])}
     />
   }
-  <g id="spark" class.flying={game.run.spark is :flying(_)} transform="translate({position.x.to_fixed(1)} {position.y.to_fixed(1)})">
+  <g
+    id="spark"
+    class.flying={game.run.spark is :flying(_)}
+    transform="translate({position.x.to_fixed(1)} {position.y.to_fixed(1)})"
+  >
     <radialGradient id="spark-light">
       <stop offset="0" stop-color="#ffd45e" stop-opacity="0.95"/>
       <stop offset="0.3" stop-color="#ff9a2e" stop-opacity="0.45"/>
@@ -30,14 +33,12 @@ pub view Sparkle(game: Game, position: Point) {
   </g>
 }
 
-pub view AimLine(game: Game, steer: Steer) {
-  live jump = aim(game.run, steer, game.offer.course)
-
-  <g class="aim" data-landing={@jump.landing.name}>
-    <path d={path_through(@jump.path.reversed())}/>
-    if @jump.path.last() is some(end) {
+pub view AimLine(jump: Aim) {
+  <g class="aim" data-landing={jump.landing.name}>
+    <path d={path_through(jump.path.reversed())}/>
+    if jump.path.last() is some(end) {
       <circle cx={end.x} cy={end.y} r="17"/>
-      if @jump.landing == :on_needed {
+      if jump.landing == :on_needed {
         <path class="cross" d="M {end.x} {end.y} m -8 -8 l 16 16 m 0 -16 l -16 16"/>
       }
     }

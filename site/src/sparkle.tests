@@ -69,7 +69,8 @@ test "the aim isn't green for a jump that skips a blue letter" {
   wait(700ms)
   expect tab.attribute(css(".aim"), "data-landing") == "too_far"
   wait(1s)
-  expect status(tab) == "You've run out of room. Go all the way back for a run-up."
+  expect tab.attribute(css(".aim"), "data-landing") == "safe"
+  expect status(tab) == "Jump now, while the line is green."
 }
 
 test "the aim isn't green for a jump from a standstill that ends in a fall" {
