@@ -41,3 +41,27 @@ test "a hop that comes down on the same bracket isn't green" {
   jump = aim(Run(course), :forward, course)
   expect jump.path.last()?.y == -110.0 and jump.landing == :nowhere
 }
+
+// Plays the route as far as a letter, and goes back to the start of its tube.
+fn at_start_of(place: Int, offer: Offer) -> Game {
+  var game = Game(Frozen.of(offer))
+  while game.run.spark.letter() != place { game.advance(offer.route[game.ticks], 0.0) }
+  hold(edit game, :back, 240)
+  game
+}
+
+test "a run-up from the first a of Hotel California turns the line green, as do three others" {
+  (name, word, place) = each(
+    ("Hotel California", "hello", 6),
+    ("Starlite Motel", "stale", 3),
+    ("Starlite Motel", "stall", 3),
+    ("Holiday Inn", "lay", 1),
+  )
+
+  var game = at_start_of(place, Offer.find(Sign(name), word)), greens = 0
+  while greens < 6 {
+    hold(edit game, :forward, 1)
+    expect game.situation() == :must_jump
+    greens = if is_green(game, :forward) { greens + 1 } else { 0 }
+  }
+}
