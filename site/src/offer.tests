@@ -1,4 +1,5 @@
 import random
+import ./aim { aim }
 import ./dictionary { hidden_words }
 import ./jumps { Goal }
 import ./rail { reach }
@@ -107,9 +108,35 @@ fn forgives_pauses(offer: Offer) -> Bool {
   run.spark is :home and run.lit == offer.course.needed
 }
 
+// Goes all the way back and holds the arrow, to see six green ticks together before the rail's end.
+fn sees_green(start: Run, course: Course) -> Bool {
+  var run = copy start, greens = 0
+  while run.spark is :riding(ride) and ride.along > 0.0 { run.step(Input { steer: :back }, course) }
+  while run.spark is :riding(ride) and ride.along < course.rail(ride.foothold).length() {
+    greens = if aim(run, :forward, course).landing == :safe { greens + 1 } else { 0 }
+    if greens == 6 { return true }
+    run.step(Input { steer: :forward }, course)
+  }
+
+  false
+}
+
+fn shows_every_jump(offer: Offer) -> Bool {
+  var run = Run(offer.course)
+  for input in offer.route {
+    if input.jumps and not sees_green(run, offer.course) { return false }
+    run.step(input, offer.course)
+  }
+
+  true
+}
+
 fn has_fair_route(name: Str, word: Str) -> Bool {
   offer = Offer.find(Sign(name), word) catch _ { return false }
-  forgives_bad_timing(offer) and forgives_pauses(offer) and has_clear_brackets(offer.course)
+  forgives_bad_timing(offer)
+    and forgives_pauses(offer)
+    and shows_every_jump(offer)
+    and has_clear_brackets(offer.course)
 }
 
 // A spark on a bracket isn't looking for tubes, so it would run through one that was in its way.
@@ -195,7 +222,7 @@ test "the longest sign can keep all but one of its letters" {
 }
 
 test "any letters of any name can be kept" {
-  set_time_limit(120s)
+  set_time_limit(480s)
   var dice = random.new(66), stuck = List<(Text, Text)>()
   for _ in 0..1500 {
     var name = "", word = ""
