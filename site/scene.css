@@ -78,6 +78,9 @@
 .aim circle, .aim .cross { stroke-width: 4; stroke-dasharray: none; }
 .aim circle { fill: #090a1fb0; }
 
+.let-go { stroke: #fff; stroke-dasharray: none; }
+.let-go text { fill: #fff; stroke: #090a1f; paint-order: stroke; font-size: 34px; }
+
 /* Metalwork */
 .pole { stroke: #15122b; stroke-width: 36; stroke-linecap: butt; }
 .pole-shine { stroke: #54386b; stroke-width: 5; }

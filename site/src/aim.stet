@@ -1,43 +1,94 @@
 // Works out where a jump is going, so that the player can see it.
 import ./course { Course }
+import ./jumps { Goal }
 import ./point { Point }
 import ./run { Run }
 import ./spark { Input, Spark, Steer }
 
 pub type Landing = safe | too_far | on_needed | nowhere
 
-// The path has a point for each tick.
-pub data Aim { path: List<Point>, landing: Landing }
+// The path begins at the spark, and has a point for each tick. If the arrow has to be let go on the
+// way, `let_go_after` is the number of ticks for which it's still held.
+pub data Aim { path: List<Point>, landing: Landing, let_go_after: Int? }
 
 // What the player has to do now, to follow a green line.
-pub type Cue = jump | carry_on
+pub type Cue = jump | jump_and_let_go | carry_on | hold_until_mark | let_go
 
 pub fn Aim.cue(self, spark: Spark) -> Cue? {
   claim (result is none) == (@landing != :safe)
-  claim (result == :jump) == (@landing == :safe and spark is :riding(_))
+  claim (result is some(:jump | :jump_and_let_go)) == (@landing == :safe and spark is :riding(_))
 
-  if @landing != :safe { return none }
-  if spark is :riding(_) { :jump } else { :carry_on }
+  if @landing == :safe { cue_for(spark is :riding(_), @let_go_after) } else { none }
+}
+
+table cue_for(is_riding: Bool, let_go_after: Int?) -> Cue {
+  true  | none    => :jump
+  true  | some(_) => :jump_and_let_go
+  false | none    => :carry_on
+  false | some(0) => :let_go
+  false | some(_) => :hold_until_mark
 }
 
 // Follows the spark if it jumps now, or flies on, and is steered the same way until it comes down.
+// If holding forward would overshoot, and letting go in time would land well, it follows that.
 pub fn aim(from: Run, steer: Steer, course: Course) -> Aim {
-  var run = copy from, path = List<Point>()
+  held = follow(from, steer, none, course)
+  if steer != :forward or landing_of(held.end, course) == :safe { return held.aim(from, course) }
+
+  for goal in next_goals(from, course) {
+    let_go_after = held.sparks.find_where(
+      spark => spark is :flying(flight) and not goal.is_beyond_drift(flight, course)
+    ) else continue
+    dropped = follow(from, steer, let_go_after, course)
+    if not goal.is_met(dropped.end.spark) { continue }
+    line = dropped.aim(from, course)
+    if line.landing == :safe { return line }
+  }
+
+  held.aim(from, course)
+}
+
+// The sparks begin with the one that's followed, and then there's one for each tick.
+type Trial { sparks: List<Spark>, end: Run, let_go_after: Int? }
+
+fn follow(from: Run, steer: Steer, let_go_after: Int?, course: Course) -> Trial {
+  var run = copy from, sparks: List<Spark> = [from.spark], way = steer
   loop {
-    run.step(Input { steer, jumps: true }, course)
-    path.push(run.spark.position(course))
-    if run.spark is not :flying(_) { return Aim { path, landing: landing_of(from, run, course) } }
+    if let_go_after == sparks.size - 1 { way = :still }
+    run.step(Input { steer: way, jumps: true }, course)
+    sparks.push(run.spark)
+    if run.spark is not :flying(_) { return Trial { sparks, end: run, let_go_after } }
   }
 }
 
-// A jump back onto the same bracket gets nowhere, just as a fall does.
-fn landing_of(from: Run, run: Run, course: Course) -> Landing {
-  if run.spark is :fallen(_) { return :nowhere }
-  if (from.spark, run.spark) is (:riding(before), :riding(after))
-      and before.foothold == after.foothold {
-    return :nowhere
+fn Trial.aim(self, from: Run, course: Course) -> Aim {
+  Aim {
+    path: @sparks.map(spark => spark.position(course)),
+    landing: if gets_nowhere(from.spark, @end.spark) { :nowhere } else { landing_of(@end, course) },
+    let_go_after: @let_go_after,
+  }
+}
+
+// Lists the next letter to burn, or else the star, and the brackets before it. They go from right
+// to left, so that a line keeps its goal while the spark flies past the nearer ones.
+fn next_goals(run: Run, course: Course) -> List<Goal> {
+  var next = Goal.star
+  for place, is_needed in reverse course.needed {
+    if run.is_untouched(place) and not is_needed { next = :foothold(:letter(place)) }
   }
 
+  brackets = List.filled_by(course.brackets.size, place => Goal.foothold(:bracket(place)))
+  on_the_way = brackets.filter(bracket => bracket.x(course) < next.x(course))
+  [next] + on_the_way.sorted_by(bracket => -bracket.x(course))
+}
+
+// A jump back onto the same bracket gets nowhere, just as a fall does.
+fn gets_nowhere(from: Spark, to: Spark) -> Bool {
+  (from, to) is (:riding(before), :riding(after)) and before.foothold == after.foothold
+}
+
+fn landing_of(run: Run, course: Course) -> Landing {
+  if run.spark is :fallen(_) { return :nowhere }
   if run.spark.letter() is some(place) and course.needed[place] { return :on_needed }
   if run.has_skipped_spare(course) { :too_far } else { :safe }
 }

@@ -1,9 +1,14 @@
+import random
 import ./game { Game }
 import ./offer { Offer }
 import ./sign { Sign }
 
 fn is_green(game: Game, steer: Steer) -> Bool {
   aim(game.run, steer, game.offer.course).landing == :safe
+}
+
+fn cue(game: Game, steer: Steer) -> Cue? {
+  aim(game.run, steer, game.offer.course).cue(game.run.spark)
 }
 
 fn hold(edit game: Game, steer: Steer, ticks: Int) {
@@ -22,7 +27,8 @@ fn follows_advice_to_a_win(offer: Offer, lateness: Int) -> Bool {
         game.advance(Input { jumps: true }, 0.0)
       }
       :in_the_air => {
-        way = [Steer.forward, Steer.still, Steer.back].first_where(steer => is_green(game, steer))
+        ways = [Steer.forward, Steer.still, Steer.back]
+        way = ways.first_where(steer => cue(game, steer) == :carry_on)
         hold(edit game, way else :forward, 6)
       }
       else => hold(edit game, :forward, 1)
@@ -40,6 +46,17 @@ test "a hop that comes down on the same bracket isn't green" {
   course = Course(Sign("motel"), [])
   jump = aim(Run(course), :forward, course)
   expect jump.path.last()?.y == -110.0 and jump.landing == :nowhere
+}
+
+// Jumps, and lets go when it's told to. Returns the spark's position at each tick.
+fn jump_as_shown(edit game: Game, first_steer: Steer) -> List<Point> {
+  var steer = first_steer, flown: List<Point> = [game.trail[0]]
+  loop {
+    if cue(game, steer) == :let_go { steer = :still }
+    game.advance(Input { steer, jumps: flown.size == 1 }, 0.0)
+    flown.push(game.trail[0])
+    if game.run.spark is not :flying(_) { return flown }
+  }
 }
 
 // Plays the route as far as a letter, and goes back to the start of its tube.
@@ -63,5 +80,40 @@ test "a run-up from the first a of Hotel California turns the line green, as do 
     hold(edit game, :forward, 1)
     expect game.situation() == :must_jump
     greens = if is_green(game, :forward) { greens + 1 } else { 0 }
+    if greens == 0 { continue }
+
+    var landed = copy game
+    _ = jump_as_shown(edit landed, :forward)
+    expect landed.situation() is :running | :must_jump | :at_the_end
+    expect landed.left_to_burn() == game.left_to_burn() - 1
   }
+}
+
+test "wherever a player wanders, a jump on green that's steered as shown follows the line" {
+  set_time_limit(120s)
+  (name, word) = each(
+    ("Hotel California", "hello"),
+    ("Bob's Route 66 Inn", "boron"),
+    ("A Hill Fort Kills", "hill fort ill"),
+    ("Lost Dunes Motel", "lotus"),
+  )
+
+  offer = Frozen.of(Offer.find(Sign(name), word))
+  var dice = random.new(7), on_route = Game(offer), drops = 0
+  for input in offer.route {
+    var game = copy on_route
+    hold(edit game, Steer.all[dice.below(3)], dice.below(30))
+    hold(edit game, Steer.all[dice.below(3)], dice.below(30))
+    on_route.advance(input, 0.0)
+    for steer in Steer.all {
+      line = aim(game.run, steer, offer.course)
+      expect line.let_go_after is none or line.landing == :safe
+      if line.landing != :safe or game.run.is_over() { continue }
+      var landed = copy game
+      expect jump_as_shown(edit landed, steer) == line.path
+      if line.let_go_after is not none { drops += 1 }
+    }
+  }
+
+  expect drops > 20
 }

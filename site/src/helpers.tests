@@ -30,8 +30,10 @@ pub fn start_game(name: Str, message: Str) -> BrowserTab {
   tab
 }
 
-pub fn spark_at(tab: BrowserTab) -> Point {
-  transform = tab.attribute(css("#spark"), "transform") else panic("the spark has no position")
+pub fn spark_at(tab: BrowserTab) -> Point { position_of(tab, "#spark") }
+
+pub fn position_of(tab: BrowserTab, selector: Str) -> Point {
+  transform = tab.attribute(css(selector), "transform") else panic("it has no position")
   numbers = transform.replace("translate(", "").replace(")", "")
   [x, y] = numbers.words().list().filter_map(number => number.to_float())
     else panic("expected two numbers")

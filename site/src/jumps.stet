@@ -1,7 +1,7 @@
 // Searches for one jump, by playing it with the same rules that a person plays by.
 import ./course { Course, Foothold }
 import ./run { Run }
-import ./spark { Input, Spark, Steer, air_drag, ticks_per_second }
+import ./spark { Flight, Input, Spark, Steer, air_drag, ticks_per_second }
 
 // A jump only counts if it also works when it's this many ticks early or late.
 const leeway = 5
@@ -11,7 +11,7 @@ const patience = 4 * ticks_per_second
 
 pub type Goal = foothold(Foothold) | star
 
-fn Goal.is_met(self, spark: Spark) -> Bool {
+pub fn Goal.is_met(self, spark: Spark) -> Bool {
   match self {
     :foothold(foothold) => spark is :riding(ride) and ride.foothold == foothold
     :star => spark == :home
@@ -24,6 +24,11 @@ pub fn Goal.x(self, course: Course) -> F64 {
     :foothold(:bracket(place)) => course.brackets[place].bounds.center().x
     :star => course.star().x
   }
+}
+
+// Says whether the spark would drift to a stop short of the goal, if the arrow were let go now.
+pub fn Goal.is_beyond_drift(self, flight: Flight, course: Course) -> Bool {
+  flight.position.x + flight.velocity.x / air_drag < @x(course)
 }
 
 // Returns the inputs that take the spark from its foothold to the goal, in a single jump. They run
@@ -79,10 +84,8 @@ fn fly(start: Run, goal: Goal, course: Course) -> List<Input>? {
   var run = copy start
   var inputs: List<Input> = [Input { steer: :forward, jumps: true }]
   run.step(inputs[0], course)
-  goal_x = goal.x(course)
   while inputs.size < patience and run.spark is :flying(flight) {
-    is_short = flight.position.x + flight.velocity.x / air_drag < goal_x
-    input = Input { steer: if is_short { :forward } else { :still } }
+    input = Input { steer: if goal.is_beyond_drift(flight, course) { :forward } else { :still } }
     run.step(input, course)
     inputs.push(input)
   }

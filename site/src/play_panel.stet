@@ -12,14 +12,17 @@ fn advice(situation: Situation, cue: Cue?) -> Text {
 }
 
 table instruction(cue: Cue) -> Str {
-  :jump     => "Jump now, while the line is green."
-  :carry_on => "Steer in the air just as you are now."
+  :jump            => "Jump now, while the line is green."
+  :jump_and_let_go => "Jump now, and let go of the arrow at the white mark."
+  :carry_on        => "Steer in the air just as you are now."
+  :hold_until_mark => "Steer in the air as far as the white mark."
+  :let_go          => "Let go now!"
 }
 
 table general_advice(situation: Situation) -> Str {
   :waiting        => "Run and jump to the star. Touch every blue letter, and no pink one."
   :running        => "Keep running. The spark arcs to the next blue letter by itself."
-  :must_jump      => "Run on, and jump when the dotted line is green. If it overshoots, let go."
+  :must_jump      => "Run on, and jump when the dotted line is green."
   :at_the_end     => "You've run out of room. Go all the way back for a run-up."
   :in_the_air     => "Steer in the air, or let go to drop."
   :touched_needed => "That pink letter is lost. Start over, or see what else you can spell."

@@ -36,11 +36,19 @@ pub view Sparkle(game: Game, position: Point) {
 pub view AimLine(jump: Aim) {
   <g class="aim" data-landing={jump.landing.name}>
     <path d={path_through(jump.path.reversed())}/>
+    if jump.let_go_after is some(ticks) { <LetGoMark at={jump.path[ticks]}/> }
     if jump.path.last() is some(end) {
       <circle cx={end.x} cy={end.y} r="17"/>
       if jump.landing == :on_needed {
         <path class="cross" d="M {end.x} {end.y} m -8 -8 l 16 16 m 0 -16 l -16 16"/>
       }
     }
+  </g>
+}
+
+view LetGoMark(at: Point) {
+  <g class="let-go" transform="translate({at.x.to_fixed(1)} {at.y.to_fixed(1)})">
+    <path d="M 0 -26 V 26"/>
+    <text x="14" y="-14">"let go"</text>
   </g>
 }

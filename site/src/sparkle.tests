@@ -1,5 +1,5 @@
 import test_tabs { BrowserTab, css, wait }
-import ./helpers { jump_past, spark_at, start_game, status, tubes }
+import ./helpers { jump_past, position_of, spark_at, start_game, status, tubes }
 
 with test_tabs
 
@@ -35,7 +35,7 @@ test "whichever arrow is held, if any, a jump ends at the aim's mark" {
   tab.press("space")
   wait(100ms)
   var last_seen = spark_at(tab)
-  while status(tab).starts_with("Steer in the air") {
+  while tab.count(css("#spark.flying")) == 1 {
     last_seen = spark_at(tab)
     wait(5ms)
   }
@@ -67,10 +67,27 @@ test "the aim isn't green for a jump that skips a blue letter" {
   tab = start_game("Soon", "n")
   tab.key_down("right")
   wait(700ms)
+  tab.press("space")
+  while spark_at(tab).x < 100.0 { wait(20ms) }
   expect tab.attribute(css(".aim"), "data-landing") == "too_far"
-  wait(1s)
+  expect tab.count(css(".let-go")) == 0
+}
+
+test "a jump that would overshoot shows where to let go, and then ends at the aim's mark" {
+  tab = start_game("Soon", "n")
+  tab.key_down("right")
+  wait(700ms)
   expect tab.attribute(css(".aim"), "data-landing") == "safe"
-  expect status(tab) == "Jump now, while the line is green."
+  expect status(tab) == "Jump now, and let go of the arrow at the white mark."
+  (white_mark, x, y) = (position_of(tab, ".let-go"), mark(tab, "cx"), mark(tab, "cy"))
+  tab.press("space")
+  wait(50ms)
+  while status(tab) == "Steer in the air as far as the white mark." { wait(10ms) }
+  expect status(tab) == "Let go now!" and spark_at(tab).distance(white_mark) < 15.0
+  tab.key_up("right")
+  expect (mark(tab, "cx"), mark(tab, "cy")) == (x, y)
+  while status(tab) == "Steer in the air just as you are now." { wait(10ms) }
+  expect spark_at(tab).distance(Point { x, y }) < 30.0 and status(tab).starts_with("Keep running.")
 }
 
 test "the aim isn't green for a jump from a standstill that ends in a fall" {
