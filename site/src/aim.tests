@@ -1,4 +1,5 @@
 import random
+import ./dictionary { hidden_words }
 import ./game { Game }
 import ./offer { Offer }
 import ./sign { Sign }
@@ -116,4 +117,36 @@ test "wherever a player wanders, a jump on green that's steered as shown follows
   }
 
   expect drops > 20
+}
+
+// Does just what it's told at each tick, even on its way back. It jumps once it has been told to
+// for more than `lateness` ticks together.
+fn obeys_to_a_win(offer: Offer, lateness: Int) -> Bool {
+  var game = Game(Frozen.of(offer)), steer = Steer.forward, greens = 0
+  while game.outcome() is none and game.ticks < 6000 {
+    greens = if game.situation() != :running and is_green(game, steer) { greens + 1 } else { 0 }
+    if greens > lateness {
+      _ = jump_as_shown(edit game, steer)
+      steer = :forward
+      greens = 0
+      continue
+    }
+
+    if greens == 0 and game.situation() == :at_the_end { steer = :back }
+    if game.run.spark is :riding(ride) and ride.along == 0.0 { steer = :forward }
+    hold(edit game, steer, 1)
+  }
+
+  game.outcome() == :won
+}
+
+test "a player who jumps whenever they're told to wins each of a real name's words" {
+  set_time_limit(240s)
+  name = each("lost dunes motel", "sleepy hollow lodge", "hotel california", "starlite motel")
+  lost = hidden_words(name)[..8].filter(word => {
+    offer = Offer.find(Sign(name), word)
+    not obeys_to_a_win(offer, 0) or not obeys_to_a_win(offer, 5)
+  })
+
+  expect lost == []
 }
