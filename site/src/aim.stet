@@ -64,7 +64,7 @@ fn follow(from: Run, steer: Steer, let_go_after: Int?, course: Course) -> Trial 
 fn Trial.aim(self, from: Run, course: Course) -> Aim {
   Aim {
     path: @sparks.map(spark => spark.position(course)),
-    landing: if gets_nowhere(from.spark, @end.spark) { :nowhere } else { landing_of(@end, course) },
+    landing: if gets_nowhere(from, @end, course) { :nowhere } else { landing_of(@end, course) },
     let_go_after: @let_go_after,
   }
 }
@@ -82,9 +82,13 @@ fn next_goals(run: Run, course: Course) -> List<Goal> {
   [next] + on_the_way.sorted_by(bracket => -bracket.x(course))
 }
 
-// A jump back onto the same bracket gets nowhere, just as a fall does.
-fn gets_nowhere(from: Spark, to: Spark) -> Bool {
-  (from, to) is (:riding(before), :riding(after)) and before.foothold == after.foothold
+// A jump back onto the same bracket gets nowhere, just as a fall does. So does one onto an earlier
+// bracket, unless there's a blue letter to go back for.
+fn gets_nowhere(from: Run, to: Run, course: Course) -> Bool {
+  (:riding(before), :riding(after)) = (from.spark, to.spark) else return false
+  is_earlier = Goal.foothold(after.foothold).x(course) < Goal.foothold(before.foothold).x(course)
+  before.foothold == after.foothold
+    or (after.foothold is :bracket(_) and is_earlier and not from.has_skipped_spare(course))
 }
 
 fn landing_of(run: Run, course: Course) -> Landing {
