@@ -2,6 +2,7 @@
 import ./course { Course }
 import ./jumps { Goal }
 import ./point { Point }
+import ./rail { reach }
 import ./run { Run }
 import ./spark { Input, Spark, Steer }
 
@@ -77,8 +78,14 @@ fn next_goals(run: Run, course: Course) -> List<Goal> {
     if run.is_untouched(place) and not is_needed { next = :foothold(:letter(place)) }
   }
 
-  brackets = List.filled_by(course.brackets.size, place => Goal.foothold(:bracket(place)))
-  on_the_way = brackets.filter(bracket => bracket.x(course) < next.x(course))
+  var on_the_way = List<Goal>()
+  for place, bracket in course.brackets {
+    is_passed = bracket.bounds.right + reach < run.spark.position(course).x
+    if not is_passed and bracket.bounds.center().x < next.x(course) {
+      on_the_way.push(:foothold(:bracket(place)))
+    }
+  }
+
   [next] + on_the_way.sorted_by(bracket => -bracket.x(course))
 }
 

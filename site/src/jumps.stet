@@ -52,7 +52,7 @@ pub fn find_arc(run: Run, goal: Goal, course: Course) -> List<Input>? {
 fn holding(steer: Steer, ticks: Int) -> List<Input> { List.filled(ticks, Input { steer }) }
 
 // Lists the run as it is at each tick, until the spark stops at the end of its rail or leaves it.
-fn ride_to_end(start: Run, steer: Steer, course: Course) -> List<Run> {
+pub fn ride_to_end(start: Run, steer: Steer, course: Course) -> List<Run> {
   var moments = List<Run>(), run = start
   while moments.size < patience and run.spark is :riding(before) {
     moments.push(run)
@@ -67,13 +67,20 @@ fn ride_to_end(start: Run, steer: Steer, course: Course) -> List<Run> {
 
 fn running_jump(run: Run, goal: Goal, course: Course) -> List<Input>? {
   run_up = ride_to_end(run, :forward, course)
-  var takeoff = leeway
-  while takeoff + leeway < run_up.size {
-    // Looking from the late side lets one miss rule out every takeoff near it.
-    window = run_up[takeoff - leeway..=takeoff + leeway]
-    miss = window.find_last_where(moment => fly(moment, goal, course) is none)
-      else return holding(:forward, takeoff) + (try fly(run_up[takeoff], goal, course))
-    takeoff += miss + 1
+  earliest =
+    try first_stretch(run_up, 2 * leeway + 1, moment => fly(moment, goal, course) is not none)
+  takeoff = earliest + leeway
+  holding(:forward, takeoff) + (try fly(run_up[takeoff], goal, course))
+}
+
+// Finds where a number of moments in a row first suit.
+pub fn first_stretch(moments: [Run], length: Int, suits: fn(Run) -> Bool) -> Int? {
+  var start = 0
+  while start + length <= moments.size {
+    // Looking from the late side lets one miss rule out every start near it.
+    miss =
+      moments[start..start + length].find_last_where(moment => not suits(moment)) else return start
+    start += miss + 1
   }
 
   none

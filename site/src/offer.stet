@@ -1,5 +1,6 @@
 // An Offer is a word that the page may offer. Only this file can make one.
 import ./course { Course }
+import ./fairness { shows_every_jump }
 import ./route
 import ./run { Run, replay }
 import ./sign { Sign }
@@ -26,6 +27,8 @@ pub type Offer {
   claim spares_only(@places, replay(@course, @route))
   // A game waits for its first move, so a route that began with a pause would never get going.
   claim @route.first() is some(input) and input != Input {}
+  // Wherever the route jumps, a run from the start of that rail turns the line green.
+  claim shows_every_jump(@route, @course)
 
 fn spares_only(places: [Int], run: Run) -> Bool {
   run.spark is :home and every place in 0..run.lit.size { run.lit[place] == places.has(place) }
@@ -52,6 +55,7 @@ pub fn Offer.find(sign: Sign, word: Str) -> Offer {
   course.brackets = plan.brackets
   if plan.inputs.first() == Input {} { fail Refusal.no_route }
   if not spares_only(places, replay(course, plan.inputs)) { fail Refusal.no_route }
+  if not shows_every_jump(plan.inputs, course) { fail Refusal.no_route }
   proof picked_letters_survive(places, letters, sign.characters(), course.needed)
   Offer { word, places, course, route: plan.inputs }
 }

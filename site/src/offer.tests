@@ -121,7 +121,7 @@ fn sees_green(start: Run, course: Course) -> Bool {
   false
 }
 
-fn shows_every_jump(offer: Offer) -> Bool {
+fn sees_every_jump(offer: Offer) -> Bool {
   var run = Run(offer.course)
   for input in offer.route {
     if input.jumps and not sees_green(run, offer.course) { return false }
@@ -135,7 +135,7 @@ fn has_fair_route(name: Str, word: Str) -> Bool {
   offer = Offer.find(Sign(name), word) catch _ { return false }
   forgives_bad_timing(offer)
     and forgives_pauses(offer)
-    and shows_every_jump(offer)
+    and sees_every_jump(offer)
     and has_clear_brackets(offer.course)
 }
 
