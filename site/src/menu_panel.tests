@@ -60,17 +60,19 @@ test "an awkward name gets an explanation" {
 }
 
 test "a name that's too long is told of its missing tubes as well" {
-  tab = open_motel("Łódź Grand Central Motor Lodge And Inn")
-  expect tubes(tab, "") == "odgrandcentralmotorlodge"
+  tab = open_motel("Łódź Grand Central Motor Lodge, And Inn!")
+  expect tubes(tab, "") == "lodzgrandcentralmotorlod"
   expect tab.texts(css(".warning"))
-    == ["Only the first 24 letters fit on the sign.", "The sign shop has no tube for “Ł” “ź”"]
+    == ["Only the first 24 letters fit on the sign.", "The sign shop has no tube for “,” “!”"]
 }
 
 test "a message is told of its missing tubes, whether it's offered or refused" {
   tab = open_motel("Golden Horse Motel")
   tab.type("Your own message", "gołd")
+  expect tubes(tab, ".needed") == "gold" and tab.count(css(".warning")) == 0
+  tab.type("Your own message", "go£d")
   expect tubes(tab, ".needed") == "god"
-  expect tab.texts(css(".words .warning")) == ["The sign shop has no tube for “ł”"]
+  expect tab.texts(css(".words .warning")) == ["The sign shop has no tube for “£”"]
   tab.type("Your own message", "?!")
   expect status(tab) == "A message needs at least one letter."
   expect tab.texts(css(".words .warning")) == ["The sign shop has no tube for “?” “!”"]

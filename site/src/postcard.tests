@@ -22,7 +22,12 @@ test "a damaged link is refused" {
 }
 
 test "a link is refused if the sign would leave out part of its name" {
-  expect Postcard.from_query("name=go%C5%82d&lit=101") is none
+  expect Postcard.from_query("name=go%C2%A3d&lit=101") is none
   expect Postcard.from_query("name={"x".repeat(25)}&lit={"1".repeat(24)}") is none
   expect Postcard.from_query("name={"x".repeat(24)}&lit={"1".repeat(24)}") is not none
+}
+
+test "a link's name and message are folded, and it has a switch for each folded letter" {
+  card = Postcard.from_query("name=C%C5%93ur+Cafe%CC%81&lit=110000011&says=c%C3%B4+f%C3%A9")
+  expect card?.sign.name == "coeur cafe" and card?.message == "co fe"
 }

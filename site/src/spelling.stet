@@ -1,4 +1,5 @@
 // What a sign can say, and where a word hides in a name.
+import unicode
 
 // A longer sign would be too small to read when all of it is in view.
 pub const max_letters = 24
@@ -6,20 +7,32 @@ pub const max_letters = 24
 // Returns what the sign shop bends for a typed character, which is nothing if it has no such tube.
 fn bent(typed: Char) -> Text {
   match typed {
-    'a'..='z' | 'A'..='Z' | '0'..='9' | '&' => "{typed}".lower_ascii()
+    '0'..='9' | '&' => "{typed}"
     '\'' | '‘' | '’' => "'"
     '-' | '\u{2010}'..='\u{2015}' | '_' | '/' => " "  // The range has the typeset dashes.
-    'à'..='å' | 'À'..='Å' => "a"
-    'è'..='ë' | 'È'..='Ë' => "e"
-    'ì'..='ï' | 'Ì'..='Ï' => "i"
-    'ò'..='ö' | 'Ò'..='Ö' | 'ø' | 'Ø' => "o"
-    'ù'..='ü' | 'Ù'..='Ü' => "u"
-    'ç' | 'Ç' => "c"
-    'ñ' | 'Ñ' => "n"
     'ß' => "ss"
-    else => if typed.is_space() { " " } else { "" }
+    else => if typed.is_space() { " " } else { plain_letter(typed) }
   }
 }
+
+fn plain_letter(typed: Char) -> Text {
+  // NFD puts a letter first, and its accents after it.
+  bare = unicode.lower_char(unicode.nfd("{typed}").chars.list()[0])
+  match bare {
+    'a'..='z' => "{bare}"
+    'ł' => "l"
+    'đ' => "d"
+    'ı' => "i"
+    'ø' => "o"
+    'æ' => "ae"
+    'œ' => "oe"
+    else => ""
+  }
+}
+
+fn is_mark(typed: Char) -> Bool { unicode.mark_category(typed) is not none }
+
+fn takes_accents(typed: Char) -> Bool { unicode.is_letter(typed) and not bent(typed).is_empty() }
 
 // Returns typed text as a sign would have it: in lower case, with single spaces between its words.
 pub fn tidy(typed: Str) -> Text {
@@ -31,15 +44,34 @@ pub fn tidy(typed: Str) -> Text {
   text.words().list().join(" ")
 }
 
-// Lists the typed characters that `tidy` leaves out, once each.
+// A character is lost if it has no tube, unless it's an accent on a letter that has one.
+spec fn is_lost(typed: [Char], at: Int) -> Bool {
+  is_accent = is_mark(typed[at]) and ends_in_letter(typed[..at])
+  bent(typed[at]).is_empty() and not is_accent
+}
+
+// This looks past the letter's marks.
+spec fn ends_in_letter(typed: [Char]) -> Bool {
+  last = typed.last() else return false
+  if is_mark(last) { ends_in_letter(typed[..typed.size - 1]) } else { takes_accents(last) }
+}
+
+// Lists the typed characters that `tidy` loses, once each.
 pub fn left_out(typed: Str) -> List<Text> {
-  claim every character in typed.chars {
-    if bent(character).is_empty() { result.has("{character}") }
+  spec seen = typed.chars.list()
+  claim every at, character in seen {
+    if is_lost(seen, at) { result.has("{character}") }
   }
 
-  var missing = List<Text>()
-  for character in typed.chars.list() {
-    if bent(character).is_empty() and not missing.has("{character}") { missing.push("{character}") }
+  claim result.is_empty() or any at in 0..seen.size { is_lost(seen, at) }
+
+  var missing = List<Text>(), is_in_letter = false
+  for at, character in typed.chars.list() {
+    invariant is_in_letter == ends_in_letter(seen[..at])
+
+    if not is_mark(character) { is_in_letter = takes_accents(character) }
+    if is_in_letter or not bent(character).is_empty() { continue }
+    if not missing.has("{character}") { missing.push("{character}") }
   }
 
   missing
