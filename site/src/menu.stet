@@ -2,7 +2,7 @@
 import ./dictionary { hidden_words }
 import ./offer { Offer, Refusal }
 import ./sign { Sign }
-import ./spelling { tidy }
+import ./spelling { tidy, visible }
 
 const most_offers = 8
 
@@ -34,7 +34,7 @@ pub live chosen: Frozen<Offer>? = match @own_message {
 tested claim @offers.all(offer => offer.course.sign.name == @sign.name)
 
 fn try_message(on: Sign, typed: Str) -> OwnMessage {
-  if typed.is_blank() { return :blank }
+  if visible(typed).all(character => character.is_space()) { return :blank }
   found = Offer.find(on, tidy(typed)) catch reason { return :refused(reason) }
   :offered(Frozen.of(found))
 }

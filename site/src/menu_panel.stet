@@ -75,14 +75,13 @@ view NameField() {
   </div>
 }
 
-// A character that shows nothing by itself goes by its number.
-fn legible(character: Char) -> Text {
-  is_unseen = unicode.char_width(character) == 0 or unicode.is_default_ignorable(character)
-  if is_unseen { "U+{Int(character).hex(4).upper_ascii()}" } else { "{character}" }
+// A loose mark would sit on the quotation mark, so it's shown on a dotted circle.
+fn quoted(character: Char) -> Text {
+  if unicode.char_width(character) == 0 { "“◌{character}”" } else { "“{character}”" }
 }
 
 view MissingTubes(typed: Str) {
-  live missing = left_out(typed).join("").chars.list().map(character => "“{legible(character)}”")
+  live missing = left_out(typed).join("").chars.list().map(quoted)
 
   if not @missing.is_empty() {
     <small class="warning" role="alert">"The sign shop has no tube for {@missing.join(" ")}"</small>

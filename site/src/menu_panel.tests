@@ -80,9 +80,22 @@ test "a message is told of its missing tubes, whether it's offered or refused" {
   expect tab.count(css(".warning")) == 0
 }
 
-test "an invisible character that's left out is given a name" {
-  tab = open_motel("Mo\u{200b}tel!")
-  expect tab.texts(css(".warning")) == ["The sign shop has no tube for “U+200B” “!”"]
+test "characters that can't be seen go silently" {
+  tab = open_motel("Sun\u{ad}set Mo\u{200b}tel")
+  expect tubes(tab, "") == "sunsetmotel" and tab.count(css(".warning")) == 0
+  tab.type("Your own message", "\u{ad}")
+  expect tab.is_enabled("Light the spark")
+  tab.type("Your own message", "s\u{200d}un\u{fe0f}")
+  expect tubes(tab, ".needed") == "sun" and tab.count(css(".warning")) == 0
+
+  tab.type("Motel name", "Love \u{2764}\u{fe0f} Motel")
+  expect tab.name_of(css("#scene")).starts_with("A neon sign for “love motel”")
+  expect tab.texts(css(".warning")) == ["The sign shop has no tube for “❤”"]
+}
+
+test "a mark that's on no letter is shown on a circle" {
+  tab = open_motel("Cafe\u{301} 6\u{308}")
+  expect tab.texts(css(".warning")) == ["The sign shop has no tube for “◌\u{308}”"]
 }
 
 test "whatever is pasted, all of its warning can be seen" {
@@ -91,8 +104,11 @@ test "whatever is pasted, all of its warning can be seen" {
   tab = open_motel("")
   tab.paste("Motel name", pasted)
   warning = tab.texts(css(".warning")).join(" ")
-  unseen = warning.chars.list().filter(shown => {
-    unicode.char_width(shown) == 0 or unicode.is_default_ignorable(shown)
+  shown = warning.chars.list()
+  unseen = List.filled_by(shown.size, at => at).filter(at => {
+    (unicode.char_width(shown[at]) == 0 and shown[at - 1] != '◌')
+      or unicode.is_default_ignorable(shown[at])
+      or unicode.category(shown[at]) is :control | :format
   })
 
   expect warning.contains("no tube for") and unseen.size == 0

@@ -2,7 +2,7 @@
 import url
 import ./course { Course }
 import ./sign { Sign }
-import ./spelling { is_too_long, left_out, letters_of, survivors, tidy }
+import ./spelling { is_too_long, left_out, letters_of, survivors, tidy, visible }
 
 pub type Postcard {
   pub readonly sign: Sign,
@@ -39,11 +39,11 @@ pub fn Postcard.from_query(query: Str) -> Postcard? {
   if is_too_long(name) or not left_out(name).is_empty() { return none }
 
   sign = Sign(name)
-  switches = try url.find_param(query, "lit")
+  switches = visible(try url.find_param(query, "lit"))
   if sign.letters.is_empty() or switches.size != sign.letters.size { return none }
-  if not switches.bytes.all(switch => switch is '0' | '1') { return none }
+  if not switches.all(switch => switch is '0' | '1') { return none }
 
-  lit = switches.bytes.map(switch => switch == '1')
+  lit = switches.map(switch => switch == '1')
   Postcard(sign, lit, tidy(url.find_param(query, "says") else ""))
 }
 

@@ -31,3 +31,8 @@ test "a link's name and message are folded, and it has a switch for each folded 
   card = Postcard.from_query("name=C%C5%93ur+Cafe%CC%81&lit=110000011&says=c%C3%B4+f%C3%A9")
   expect card?.sign.name == "coeur cafe" and card?.message == "co fe"
 }
+
+test "characters that can't be seen don't damage a link" {
+  card = Postcard.from_query("name=sun%C2%ADset&lit=111%E2%80%8B001&says=sun+t%EF%B8%8F")
+  expect card?.sign.name == "sunset" and card?.message == "sun t"
+}

@@ -1,3 +1,4 @@
+import unicode
 import ./spelling { left_out }
 
 const characters = "abcdefghijklmnopqrstuvwxyz0123456789&'"
@@ -18,14 +19,16 @@ test "anything that's typed makes a sign, which its own name makes again" (typed
   expect Sign(name).name == name
 }
 
-test "a typed character gets a tube, parts two words or is reported, and only one of those" {
+test "a typed character gets a tube, parts two words, can't be seen or is reported" {
   for code in 0..0x3100 {
     character = Char.of(u32(code)) else panic("these are all characters")
     typed = "1{character}1"
     name = Sign(typed).name
     is_dash = character is '-' | '\u{2010}'..='\u{2015}'
     expect (name == "1 1") == (character.is_space() or is_dash or character is '_' | '/')
-    expect left_out(typed) == if name == "11" { ["{character}"] } else { [] }
+    is_unseen =
+      unicode.is_default_ignorable(character) or unicode.category(character) is :control | :format
+    expect left_out(typed) == if name == "11" and not is_unseen { ["{character}"] } else { [] }
   }
 }
 

@@ -44,6 +44,14 @@ pub fn tidy(typed: Str) -> Text {
   text.words().list().join(" ")
 }
 
+// A tab or a line break parts two words, so it counts as seen.
+fn can_be_seen(typed: Char) -> Bool {
+  typed.is_space()
+    or not (unicode.is_default_ignorable(typed) or unicode.category(typed) is :control | :format)
+}
+
+pub fn visible(typed: Str) -> List<Char> { typed.chars.list().filter(can_be_seen) }
+
 // A character is lost if it has no tube, unless it's an accent on a letter that has one.
 spec fn is_lost(typed: [Char], at: Int) -> Bool {
   is_accent = is_mark(typed[at]) and ends_in_letter(typed[..at])
@@ -56,9 +64,9 @@ spec fn ends_in_letter(typed: [Char]) -> Bool {
   if is_mark(last) { ends_in_letter(typed[..typed.size - 1]) } else { takes_accents(last) }
 }
 
-// Lists the typed characters that `tidy` loses, once each.
+// Lists the typed characters that `tidy` loses, once each. Those that can't be seen go silently.
 pub fn left_out(typed: Str) -> List<Text> {
-  spec seen = typed.chars.list()
+  spec seen = visible(typed)
   claim every at, character in seen {
     if is_lost(seen, at) { result.has("{character}") }
   }
@@ -66,7 +74,7 @@ pub fn left_out(typed: Str) -> List<Text> {
   claim result.is_empty() or any at in 0..seen.size { is_lost(seen, at) }
 
   var missing = List<Text>(), is_in_letter = false
-  for at, character in typed.chars.list() {
+  for at, character in visible(typed) {
     invariant is_in_letter == ends_in_letter(seen[..at])
 
     if not is_mark(character) { is_in_letter = takes_accents(character) }

@@ -52,6 +52,7 @@ test left_out {
   "aи\u{306}"          => ["и", "\u{306}"]
 }
 
+expect left_out("e\u{200d}\u{301}\u{7}\u{feff}\u{202e}\u{3164}\u{e0100}").is_empty()
 expect not is_too_long("æ".repeat(12)) and is_too_long("æ".repeat(12) + "a")
 expect not is_too_long("e\u{301}".repeat(24))
 
