@@ -1,4 +1,6 @@
 // Keeps the name that's been typed, and the words that are on offer for it.
+import json { Json }
+import storage
 import ./dictionary { hidden_words }
 import ./offer { Offer, Refusal }
 import ./sign { Sign }
@@ -13,11 +15,20 @@ const sample_names: List<Text> = [
 
 type OwnMessage = blank | offered(Frozen<Offer>) | refused(Refusal)
 
-pub var typed_name = sample_names[0]
-pub var typed_message = ""
+// Only what was entered is stored, so each word has to earn its offer again after a reload.
+data Entries { name: Text, message: Text, picked_word: Text }
+Entries is Json
+
+const first_entries = Entries { name: sample_names[0], message: "", picked_word: "ghost" }
+
+// This is read as the page opens, so typing in another tab doesn't change this one's menu.
+live saved = storage.slot("menu", first_entries, shows_notice: false)
+
+pub var typed_name = @saved.value.name
+pub var typed_message = @saved.value.message
 pub var offers = List<Frozen<Offer>>()
 pub var is_searching = true
-var picked_word = "ghost"
+var picked_word = @saved.value.picked_word
 
 pub live sign = Sign(@typed_name)
 live own_message = try_message(@sign, @typed_message)
@@ -39,23 +50,31 @@ fn try_message(on: Sign, typed: Str) -> OwnMessage {
   :offered(Frozen.of(found))
 }
 
+fn remember() {
+  @saved.set(Entries { name: @typed_name, message: @typed_message, picked_word: @picked_word })
+}
+
 pub fn set_name(typed: Str) {
   is_new_sign = Sign(typed).name != @sign.name
   @typed_name = typed
+  remember()
   if is_new_sign { find_offers() }
 }
 
 pub fn next_sample() {
   current = sample_names.find(@typed_name) else -1
   set_name(sample_names[(current + 1) % sample_names.size])
-  @typed_message = ""
+  set_message("")
 }
 
-pub fn set_message(typed: Str) { @typed_message = typed }
+pub fn set_message(typed: Str) {
+  @typed_message = typed
+  remember()
+}
 
 pub fn pick(word: Str) {
   @picked_word = word
-  @typed_message = ""
+  set_message("")
 }
 
 task find_first_offers { find_offers() }

@@ -135,7 +135,8 @@ test "typing in one field never changes the other, and the order doesn't matter"
   name_first = open_motel(name)
   name_first.type("Your own message", message)
 
-  message_first = open_tab("/")
+  message_first = open_tab("/", browser: "other")
+  message_first.click("Sound")
   message_first.type("Your own message", message)
   message_first.type("Motel name", name)
   wait(1s)
