@@ -6,13 +6,14 @@ import ./camera
 import ./course { Course }
 import ./game { Game }
 import ./keys
+import ./last_sign
 import ./menu
 import ./menu_panel { MenuPanel }
 import ./options { Options }
 import ./play
 import ./play_panel { PlayPanel }
 import ./postcard_panel { PostcardPanel }
-import ./result_panel { ResultPanel }
+import ./result_panel { LastSignPanel, ResultPanel }
 import ./scene { Scene }
 import ./sharing
 import ./sparkle { AimLine, Sparkle }
@@ -26,25 +27,38 @@ claim before best_times.record(for_offer, seconds) {
   }
 }
 
+// Likewise, the last sign is only ever that of a game that was won, with just its survivors lit.
+claim before last_sign.keep(card) {
+  any Game.outcome(judged) returned verdict {
+    verdict == :won
+      and identical(card.sign, judged.offer.course.sign)
+      and card.lit == judged.run.lit
+      and card.message == judged.offer.word
+  }
+}
+
 const config = site.Config { base: "./" }
 
 live offer = play.game?.offer else menu.chosen
-live course = sharing.received?.course() else @offer?.course else Course(menu.sign, [])
-live lit = sharing.received?.lit else play.game?.run.lit else @course.needed.map(_ => true)
+live postcard = sharing.received else last_sign.shown?.card
+live course =
+  sharing.received?.course() else last_sign.shown?.course else @offer?.course else Course(menu.sign, [])
+live lit = @postcard?.lit else play.game?.run.lit else @course.needed.map(_ => true)
 live outcome = play.game?.outcome()
 
-// The browser's Back button can return to a friend's sign in the middle of a game.
+// The browser's Back button can return to a friend's sign from a game, or from the last sign.
 task make_way_for_postcard {
   run while sharing.received is not none
 
   play.leave()
+  last_sign.put_away()
 }
 
 view Page() {
   <main
     class="dark"
     class.running={play.is_running}
-    class.finished={@outcome is not none or sharing.received is not none}
+    class.finished={@outcome is not none or @postcard is not none}
     class.received={sharing.received is not none}
     on.keydown={keys.press(event)}
     on.keyup={keys.release(event)}
@@ -66,7 +80,7 @@ view Stage() {
   <Scene
     course={@course}
     lit={@lit}
-    is_star_lit={@outcome is some(:won | :misspelled) or sharing.received is not none}
+    is_star_lit={@outcome is some(:won | :misspelled) or @postcard is not none}
     frame={camera.following(play.camera_x, play.zoom, @course)}
   >
     if play.is_running and play.game is some(game) {
@@ -79,6 +93,8 @@ view Stage() {
 view Panel() {
   if sharing.received is some(card) {
     <PostcardPanel card={card}/>
+  } else if last_sign.shown is some(won) {
+    <LastSignPanel card={won.card}/>
   } else if play.game is some(game) {
     if @outcome is some(outcome) {
       <ResultPanel game={game} outcome={outcome}/>

@@ -1,6 +1,7 @@
 // A game is a run at an offered word, with its clock, and what to tell the player about it.
 import ./offer { Offer }
 import ./point { Point }
+import ./postcard { Postcard }
 import ./run { Run, replay }
 import ./spark { Input }
 import ./spelling { letters_of, survivors }
@@ -66,6 +67,8 @@ pub fn Game.advance(edit self, input: Input, seconds: F64) {
 pub fn Game.next_in_route(self) -> Input? { @offer.route.get(@ticks) }
 
 pub fn Game.reading(self) -> Text { @offer.course.sign.reading(@run.lit) }
+
+pub fn Game.postcard(self) -> Postcard { Postcard(@offer.course.sign, @run.lit, @offer.word) }
 
 // What counts is what the survivors spell, so a twin of a needed letter can stand in for it.
 pub fn Game.outcome(self) -> Outcome? {

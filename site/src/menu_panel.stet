@@ -2,6 +2,7 @@
 import icons { Icon }
 import unicode
 import ./best_times { BestTime }
+import ./last_sign
 import ./menu
 import ./offer { Offer, Refusal }
 import ./play
@@ -37,6 +38,9 @@ pub view MenuPanel() {
     <Words/>
     <p class="briefing" role="status"><Briefing/></p>
     <div class="actions">
+      if last_sign.kept is not none {
+        <button type="button" on.click={last_sign.put_up()}>"Your last sign"</button>
+      }
       <button type="button" disabled={menu.chosen is none} on.click={start(:page)}>
         <Icon name={icons.play}/>
         "Show me"

@@ -3,6 +3,7 @@ import ./aim { Aim, aim }
 import ./best_times
 import ./controls
 import ./game { Game }
+import ./last_sign
 import ./offer { Offer }
 import ./options
 import ./point { Point }
@@ -93,6 +94,7 @@ fn tick() {
   sounds.follow(before, playing.run.spark)
   if @driver == :player and playing.outcome() == :won {
     best_times.record(playing.offer.value, playing.seconds)
+    last_sign.keep(playing.postcard())
   }
 }
 

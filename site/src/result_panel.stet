@@ -1,7 +1,8 @@
-// What's under the sign once a run is over.
+// What's under the sign once a run is over, and when the player's last sign is put up again.
 import icons { Icon }
 import ./best_times { BestTime }
 import ./game { Game, Outcome }
+import ./last_sign
 import ./play
 import ./play_panel { StartOver }
 import ./postcard { Postcard }
@@ -45,7 +46,7 @@ pub view ResultPanel(game: Game, outcome: Outcome) {
     <div class="actions" class.arriving={@is_arriving}>
       if outcome != :fell {
         <ShareButtons
-          card={Postcard(game.offer.course.sign, game.run.lit, game.offer.word)}
+          card={game.postcard()}
           is_primary={outcome == :won and play.driver == :player}
         />
       }
@@ -54,6 +55,19 @@ pub view ResultPanel(game: Game, outcome: Outcome) {
         <button on.click={play.start(game.offer, driven_by: :page)}>"Show me"</button>
       }
       <button on.click={play.leave()}>"Change the sign"</button>
+    </div>
+  </div>
+}
+
+pub view LastSignPanel(card: Postcard) {
+  <div class="result-panel">
+    <div>
+      <h2>"The sign says “{card.message}”"</h2>
+      <p role="status">"It said “{card.sign.name}”, until you ran a spark along it."</p>
+    </div>
+    <div class="actions">
+      <ShareButtons card={card} is_primary={true}/>
+      <button on.click={last_sign.put_away()}>"Back to the menu"</button>
     </div>
   </div>
 }
