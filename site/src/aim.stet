@@ -33,6 +33,19 @@ table cue_for(is_riding: Bool, let_go_after: Int?) -> Cue {
 // Follows the spark if it jumps now, or flies on, and is steered the same way until it comes down.
 // If holding forward would overshoot, and letting go in time would land well, it follows that.
 pub fn aim(from: Run, steer: Steer, course: Course) -> Aim {
+  // A jump that's steered as the line shows comes down where the line ends.
+  spec end = flown(from, steer, result.let_go_after, result.path.size - 1, course)
+  claim end.spark is not :flying(_)
+  claim result.path.last() is some(mark) and identical(mark, end.spark.position(course))
+
+  // On green, it doesn't fall or land on a pink letter. No other line asks to let go.
+  claim if result.landing == :safe {
+    end.spark is not :fallen(_)
+      and if end.spark.letter() is some(place) { course.needed.get(place) == false }
+  } else {
+    result.let_go_after is none
+  }
+
   held = follow(from, steer, none, course)
   if steer != :forward or landing_of(held.end, course) == :safe { return held.aim(from, course) }
 
@@ -49,14 +62,28 @@ pub fn aim(from: Run, steer: Steer, course: Course) -> Aim {
   held.aim(from, course)
 }
 
+// Jumps, holds the arrow until it's time to let go, and returns the run after some ticks.
+spec fn flown(from: Run, steer: Steer, let_go_after: Int?, ticks: Int, course: Course) -> Run {
+  if ticks <= 0 { return from }
+  way = if let_go_after is some(held) and ticks > held { Steer.still } else { steer }
+  earlier = flown(from, steer, let_go_after, ticks - 1, course)
+  earlier.stepped(Input { steer: way, jumps: ticks == 1 }, course)
+}
+
 // The sparks begin with the one that's followed, and then there's one for each tick.
 type Trial { sparks: List<Spark>, end: Run, let_go_after: Int? }
 
 fn follow(from: Run, steer: Steer, let_go_after: Int?, course: Course) -> Trial {
-  var run = copy from, sparks: List<Spark> = [from.spark], way = steer
+  var run = copy from, sparks: List<Spark> = [from.spark]
   loop {
-    if let_go_after == sparks.size - 1 { way = :still }
-    run.step(Input { steer: way, jumps: true }, course)
+    invariant sparks.size >= 1
+    invariant identical(run, flown(from, steer, let_go_after, sparks.size - 1, course))
+
+    is_let_go = let_go_after is some(held) and sparks.size > held
+    run.step(
+      Input { steer: if is_let_go { :still } else { steer }, jumps: sparks.size == 1 },
+      course,
+    )
     sparks.push(run.spark)
     if run.spark is not :flying(_) { return Trial { sparks, end: run, let_go_after } }
   }

@@ -41,8 +41,12 @@ const config = site.Config { base: "./" }
 
 live offer = play.game?.offer else menu.chosen
 live postcard = sharing.received else last_sign.shown?.card
-live course =
-  sharing.received?.course() else last_sign.shown?.course else @offer?.course else Course(menu.sign, [])
+
+live course = sharing.received?.course()
+  else last_sign.shown?.course
+  else @offer?.course
+  else Course(menu.sign, [])
+
 live lit = @postcard?.lit else play.game?.run.lit else @course.needed.map(_ => true)
 live outcome = play.game?.outcome()
 
