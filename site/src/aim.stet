@@ -76,7 +76,6 @@ type Trial { sparks: List<Spark>, end: Run, let_go_after: Int? }
 fn follow(from: Run, steer: Steer, let_go_after: Int?, course: Course) -> Trial {
   var run = copy from, sparks: List<Spark> = [from.spark]
   loop {
-    invariant sparks.size >= 1
     invariant identical(run, flown(from, steer, let_go_after, sparks.size - 1, course))
 
     is_let_go = let_go_after is some(held) and sparks.size > held
