@@ -1,0 +1,101 @@
+// A tape has the moves of a run, in a form that's short enough for a link.
+import ./spark { Input, Steer, ticks_per_second }
+
+// What was done in one tick, and whether slow motion was on.
+pub data Move { input: Input, is_slow: Bool = false }
+
+// A beat is the time that a tick takes at full pace.
+pub fn beats_per_tick(is_slow: Bool) -> Int {
+  if is_slow { 2 } else { 1 }
+}
+
+pub fn seconds_per_tick(is_slow: Bool) -> F64 {
+  F64(beats_per_tick(is_slow)) / F64(ticks_per_second)
+}
+
+// A run of over five minutes isn't kept.
+pub const most_beats = 5 * 60 * ticks_per_second
+
+// A stretch goes on as it began, but doesn't jump again. So a press or a release adds one at most.
+data Stretch { first: Move, later_ticks: Size = 0 }
+
+fn Move.held(self) -> Move {
+  Move { input: Input { steer: @input.steer }, is_slow: @is_slow }
+}
+
+fn Stretch.moves(self) -> List<Move> { [@first] + List.filled(@later_ticks, @first.held()) }
+
+fn Stretch.beats(self) -> Int { (1 + @later_ticks) * beats_per_tick(@first.is_slow) }
+
+pub type Tape { stretches: List<Stretch> }
+
+pub fn Tape.new() -> Tape { Tape { stretches: [] } }
+
+pub fn Tape.add(edit self, move: Move) {
+  if @stretches.last()?.first.held() == move {
+    @stretches[@stretches.size - 1].later_ticks += 1
+  } else {
+    @stretches.push(Stretch { first: move })
+  }
+}
+
+pub fn Tape.moves(self) -> List<Move> { @stretches.flat_map(stretch => stretch.moves()) }
+
+pub fn Tape.beats(self) -> Int { @stretches.sum(stretch => stretch.beats()) }
+
+// Links that were sent and runs that were stored depend on these.
+table letter_for(steer: Steer, jumps: Bool, is_slow: Bool) -> u8 {
+  :back    | false | false => 'l'
+  :still   | false | false => 's'
+  :forward | false | false => 'r'
+  :back    | true  | false => 'L'
+  :still   | true  | false => 'S'
+  :forward | true  | false => 'R'
+  :back    | false | true  => 'a'
+  :still   | false | true  => 'b'
+  :forward | false | true  => 'c'
+  :back    | true  | true  => 'A'
+  :still   | true  | true  => 'B'
+  :forward | true  | true  => 'C'
+}
+
+fn Move.letter(self) -> u8 { letter_for(@input.steer, @input.jumps, @is_slow) }
+
+fn Move.from_letter(letter: u8) -> Move? {
+  for steer in Steer.all {
+    for (jumps, is_slow) in [(false, false), (true, false), (false, true), (true, true)] {
+      move = Move { input: Input { steer, jumps }, is_slow }
+      if move.letter() == letter { return move }
+    }
+  }
+
+  none
+}
+
+// Each stretch is a letter and its ticks, so "r30R77" runs on for 30, and then jumps and steers on.
+pub fn Tape.text(self) -> Text {
+  var text = ""
+  for stretch in @stretches {
+    text.add("{Char(stretch.first.letter())}{1 + stretch.later_ticks}")
+  }
+
+  text
+}
+
+const digits = ascii_set("0123456789")
+
+// A few characters could ask for years of ticks, so a tape of over five minutes is refused.
+pub fn Tape.read(text: [u8]) -> Tape? {
+  var stretches = List<Stretch>(), at = 0
+  while at < text.size {
+    first = try Move.from_letter(text[at])
+    end = text.skip(at + 1, digits)
+    ticks = try text[at + 1..end].parse_digits(10)
+    if not (1 <= ticks <= most_beats) { return none }
+    stretches.push(Stretch { first, later_ticks: ticks - 1 })
+    at = end
+  }
+
+  tape = Tape { stretches }
+  if tape.beats() <= most_beats { tape } else { none }
+}
