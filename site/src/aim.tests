@@ -3,6 +3,7 @@ import ./dictionary { hidden_words }
 import ./game { Game }
 import ./offer { Offer }
 import ./sign { Sign }
+import ./tape { Move }
 
 fn is_green(game: Game, steer: Steer) -> Bool {
   aim(game.run, steer, game.offer.course).landing == :safe
@@ -13,7 +14,7 @@ fn cue(game: Game, steer: Steer) -> Cue? {
 }
 
 fn hold(edit game: Game, steer: Steer, ticks: Int) {
-  for _ in 0..ticks { game.advance(Input { steer }, 0.0) }
+  for _ in 0..ticks { game.advance(Move { input: Input { steer } }) }
 }
 
 // Plays by the page's advice and the color of the aim alone, jumping some ticks after it turns
@@ -25,7 +26,7 @@ fn follows_advice_to_a_win(offer: Offer, lateness: Int) -> Bool {
       :at_the_end => hold(edit game, :back, 90)
       :must_jump if is_green(game, :forward) => {
         hold(edit game, :forward, lateness)
-        game.advance(Input { jumps: true }, 0.0)
+        game.advance(Move { input: Input { jumps: true } })
       }
       :in_the_air => {
         ways = [Steer.forward, Steer.still, Steer.back]
@@ -54,7 +55,7 @@ fn jump_as_shown(edit game: Game, first_steer: Steer) -> List<Point> {
   var steer = first_steer, flown: List<Point> = [game.trail[0]]
   loop {
     if cue(game, steer) == :let_go { steer = :still }
-    game.advance(Input { steer, jumps: flown.size == 1 }, 0.0)
+    game.advance(Move { input: Input { steer, jumps: flown.size == 1 } })
     flown.push(game.trail[0])
     if game.run.spark is not :flying(_) { return flown }
   }
@@ -63,7 +64,7 @@ fn jump_as_shown(edit game: Game, first_steer: Steer) -> List<Point> {
 // Plays the route as far as a letter, and goes back to the start of its tube.
 fn at_start_of(place: Int, offer: Offer) -> Game {
   var game = Game(Frozen.of(offer))
-  while game.run.spark.letter() != place { game.advance(offer.route[game.ticks], 0.0) }
+  while game.run.spark.letter() != place { game.advance(Move { input: offer.route[game.ticks] }) }
   hold(edit game, :back, 240)
   game
 }
@@ -105,7 +106,7 @@ test "wherever a player wanders, a jump on green that's steered as shown follows
     var game = copy on_route
     hold(edit game, Steer.all[dice.below(3)], dice.below(30))
     hold(edit game, Steer.all[dice.below(3)], dice.below(30))
-    on_route.advance(input, 0.0)
+    on_route.advance(Move { input })
     for steer in Steer.all {
       line = aim(game.run, steer, offer.course)
       expect line.let_go_after is none or line.landing == :safe

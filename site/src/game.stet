@@ -5,6 +5,7 @@ import ./postcard { Postcard }
 import ./run { Run, replay }
 import ./spark { Input }
 import ./spelling { letters_of, survivors }
+import ./tape { Move, Tape, seconds_per_tick }
 
 const trail_ticks = 18
 
@@ -26,6 +27,7 @@ pub type Game {
   pub readonly ticks: Int = 0,
   pub readonly seconds: F64 = 0.0,
   pub readonly trail: List<Point>,
+  pub readonly tape: Tape = Tape(),
 }
   claim @run.lit.size == @offer.course.sign.letters.size
   // Whatever is done to a game, it keeps its offer, and its run takes one step at most.
@@ -43,22 +45,23 @@ pub fn Game.new(offer: Frozen<Offer>) -> Game {
   Game { offer, trail: List.filled(trail_ticks, run.spark.position(offer.course)), run }
 }
 
-// Plays one tick, which took some seconds of real time. The clock starts with the first move.
-pub fn Game.advance(edit self, input: Input, seconds: F64) {
+// Plays one tick. The clock and the tape start with the first move.
+pub fn Game.advance(edit self, move: Move) {
   // Nothing happens before the first move or after the end. In between, no input is skipped.
-  spec is_waiting = old @ticks == 0 and input.steer == :still and not input.jumps
+  spec is_waiting = old @ticks == 0 and move.input.steer == :still and not move.input.jumps
   claim if is_waiting or old @run.is_over() {
     identical(self, old self)
   } else {
-    identical(@run, (old @run).stepped(input, @offer.course))
+    identical(@run, (old @run).stepped(move.input, @offer.course))
       and @ticks == old @ticks + 1
-      and identical(@seconds, old @seconds + seconds)
+      and identical(@seconds, old @seconds + seconds_per_tick(move.is_slow))
   }
 
-  if @run.is_over() or (@ticks == 0 and input == Input {}) { return }
-  @run.step(input, @offer.course)
+  if @run.is_over() or (@ticks == 0 and move.input == Input {}) { return }
+  @run.step(move.input, @offer.course)
   @ticks += 1
-  @seconds += seconds
+  @seconds += seconds_per_tick(move.is_slow)
+  @tape.add(move)
   @trail.insert(0, @run.spark.position(@offer.course))
   @trail.truncate(trail_ticks)
 }
@@ -115,7 +118,7 @@ pub fn Game.situation(self) -> Situation {
 }
 
 // Plays an offer's route as "Show me" does. It never stalls or runs out, and ends in a win.
-pub fn route_wins(offer: Frozen<Offer>, tick_seconds: F64) -> Bool {
+pub fn route_wins(offer: Frozen<Offer>, is_slow: Bool) -> Bool {
   claim result
 
   var game = Game(offer)
@@ -125,7 +128,7 @@ pub fn route_wins(offer: Frozen<Offer>, tick_seconds: F64) -> Bool {
     invariant game.run.is_over() or game.ticks == tick
 
     if game.run.is_over() { continue }
-    game.advance(game.next_in_route() else return false, tick_seconds)
+    game.advance(Move { input: game.next_in_route() else return false, is_slow })
   }
 
   game.outcome() == :won

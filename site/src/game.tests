@@ -3,22 +3,26 @@ import ./sign { Sign }
 
 fn offer_of(name: Str, word: Str) -> Frozen<Offer> { Frozen.of(Offer.find(Sign(name), word)) }
 
-fn played(offer: Frozen<Offer>, inputs: [Input]) -> Game {
+fn played(offer: Frozen<Offer>, inputs: [Input], is_slow: Bool = false) -> Game {
   var game = Game(offer)
-  for input in inputs { game.advance(input, 0.5) }
+  for input in inputs { game.advance(Move { input, is_slow }) }
   game
 }
 
-test "the clock runs from the first move until the star" {
+test "the clock and the tape run from the first move until the star" {
+  (is_slow, tick_seconds) = each((false, 1.0 / 60.0), (true, 2.0 / 60.0))
   offer = offer_of("inn", "in")
   idle = List.filled(30, Input {})
-  game = played(offer, idle + offer.route + idle)
+  game = played(offer, idle + offer.route + idle, is_slow: is_slow)
   expect game.outcome() == :won and game.left_to_burn() == 0
-  expect game.seconds == F64(offer.route.size) * 0.5
+  expect game.tape.moves() == offer.route.map(input => Move { input, is_slow })
+  var seconds = 0.0
+  for _ in offer.route { seconds += tick_seconds }
+  expect game.seconds == seconds
 }
 
 // Its claim only covers the calls that return.
-expect route_wins(offer_of("Golden Horse Motel", "go home"), 0.5)
+expect route_wins(offer_of("Golden Horse Motel", "go home"), true)
 
 // Finds jumps from the start to each goal in turn.
 fn hops(offer: Frozen<Offer>, goals: [Goal]) -> List<Input> {
@@ -58,8 +62,8 @@ test "the game knows when to run on, when to jump, and when a letter was missed"
 test "a player who stops on the last blue letter of “steel” can still reach the star" {
   offer = offer_of("Starlite Motel", "steel")
   var game = Game(offer)
-  while game.run.spark.letter() != 10 { game.advance(offer.route[game.ticks], 0.5) }
-  for _ in 0..30 { game.advance(Input {}, 0.5) }
+  while game.run.spark.letter() != 10 { game.advance(Move { input: offer.route[game.ticks] }) }
+  for _ in 0..30 { game.advance(Move { input: Input {} }) }
 
   last_bracket = Goal.foothold(:bracket(offer.course.brackets.size - 1))
   expect [Goal.star, last_bracket].any(goal => {

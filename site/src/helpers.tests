@@ -58,3 +58,9 @@ pub fn jump_past(tab: BrowserTab, x: F64) {
   tab.key_up("right")
   wait(1500ms)
 }
+
+// Returns a tape that wins "a" on "Mam". It taps ←, waits, and then takes 225 ticks to the star.
+pub fn mam_run(ticks: Int, slow_ticks: Int = 0) -> Text {
+  slow_wait = if slow_ticks == 0 { "" } else { "b{slow_ticks}" }
+  "l1{slow_wait}s{ticks - slow_ticks - 226}r30R76R66R53"
+}

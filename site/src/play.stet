@@ -8,7 +8,7 @@ import ./offer { Offer }
 import ./options
 import ./point { Point }
 import ./sounds
-import ./spark { ticks_per_second }
+import ./tape { Move, seconds_per_tick }
 
 const zoom_seconds = 0.8
 const camera_stiffness = 3.0
@@ -26,7 +26,7 @@ pub var camera_x = 0.0
 pub var zoom = 0.0
 
 pub live is_running = @game is some(game) and not game.run.is_over()
-live tick_seconds = (if options.is_slow { 2.0 } else { 1.0 }) / F64(ticks_per_second)
+live tick_seconds = seconds_per_tick(options.is_slow)
 live wanted_zoom = if @is_running { 1.0 } else { 0.0 }
 
 // The dotted line and the advice both come from this, so they can't disagree.
@@ -89,7 +89,7 @@ fn tick() {
   }
 
   before = playing.run.spark
-  playing.advance(input, @tick_seconds)
+  playing.advance(Move { input, is_slow: options.is_slow })
   @game = playing
   sounds.follow(before, playing.run.spark)
   if @driver == :player and playing.outcome() == :won {

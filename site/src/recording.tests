@@ -1,0 +1,44 @@
+import ./helpers { mam_run }
+import ./sign { Sign }
+import ./tape { Move }
+
+fn offer_of(name: Str, word: Str) -> Frozen<Offer> { Frozen.of(Offer.find(Sign(name), word)) }
+
+test "a recording has the time that its moves take, in slow motion too" {
+  (text, time) = each((mam_run(510), "8.5"), (mam_run(480, slow_ticks: 120), "10.0"))
+  game = Recording.read(text, offer_of("Mam", "a"))?.game else panic("it wasn't read")
+  expect game.seconds.to_fixed(1) == time and game.run.lit == [false, true, false]
+}
+
+test "a win reads back as the very same game, wherever slow motion was on" (switches: List<Bool>) {
+  offer = offer_of("Mam", "a")
+  var game = Game(offer)
+  for tick, input in offer.route {
+    game.advance(Move { input, is_slow: switches.get(tick / 7) else false })
+  }
+
+  expect Recording.read(game.tape.text(), offer)?.game == game
+}
+
+test "a run that's cut short anywhere is refused" {
+  (offer, text) = (offer_of("Mam", "a"), mam_run(510))
+  for end in 0..text.size { expect Recording.read(text[..end], offer) is none }
+}
+
+test "a run is refused if it waits before its first move, or goes on after the star" {
+  text = each("s1{mam_run(510)}", "{mam_run(510)}s1", "s18000")
+  expect Recording.read(text, offer_of("Mam", "a")) is none
+}
+
+test "a run that reaches the star with another word is refused" {
+  offer = offer_of("Mam", "ma")
+  expect Recording.read(mam_run(510), offer) is none
+}
+
+test "a win of five minutes is kept, and a longer one isn't" {
+  (pause, is_kept) = each((0, true), (1, false))
+  moves = Tape.read(mam_run(18000))?.moves() else panic("it wasn't read")
+  var game = Game(offer_of("Mam", "a"))
+  for move in moves[..1 + pause] + moves[1..] { game.advance(move) }
+  expect game.outcome() == :won and (Recording.of(game) is not none) == is_kept
+}
