@@ -64,3 +64,6 @@ pub fn mam_run(ticks: Int, slow_ticks: Int = 0) -> Text {
   slow_wait = if slow_ticks == 0 { "" } else { "b{slow_ticks}" }
   "l1{slow_wait}s{ticks - slow_ticks - 226}r30R76R66R53"
 }
+
+// This burns the pink m and the a, and jumps over the blue m, in 4.3 seconds.
+pub const stand_in_query = "name=mam&lit=001&says=m&run=r49R47s15r83R62"

@@ -4,6 +4,8 @@ import ./course { Course }
 import ./sign { Sign }
 import ./spelling { is_too_long, left_out, letters_of, survivors, tidy, visible }
 
+pub const longest_query = 2000
+
 pub type Postcard {
   pub readonly sign: Sign,
   pub readonly lit: List<Bool>,

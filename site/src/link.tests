@@ -1,0 +1,61 @@
+import ./helpers { mam_run, stand_in_query }
+import ./sign { Sign }
+import ./tape { Move, Tape }
+
+const mam = "name=mam&lit=010&says=a"
+
+fn opened(query: Str) -> Link { Link.from_query(query) else panic("the link wasn't read") }
+
+fn played(name: Str, word: Str, run: Str) -> Game {
+  var game = Game(Frozen.of(Offer.find(Sign(name), word)))
+  for move in Tape.read(run)?.moves() else panic("that isn't a tape") { game.advance(move) }
+  game
+}
+
+// If this fails, a change to the rules or to the brackets has broken links that were sent.
+test "a link's run gives its time, and is written back as it was" {
+  query = "name=mam&lit=010&says=a&run=l1s284r30R76R66R53"
+  expect opened(query).recording?.game.seconds.to_fixed(1) == "8.5"
+  expect opened(query).query() == query
+  expect Link.of_win(played("Mam", "a", mam_run(510))).query() == query
+}
+
+test "an old link has no run, and hasn't lost one" {
+  link = opened(mam)
+  expect link.recording is none and not link.is_run_lost and link.query() == mam
+}
+
+test "a run that can't be read or doesn't win is lost, and the picture stays" {
+  link =
+    opened("{mam}&run={each("", "%FF", "l1s284r30", "l18000", "r99999999999", "l1".repeat(9000))}")
+  expect link.recording is none and link.is_run_lost and link.query() == mam
+}
+
+test "a run belongs only to the letters that it left lit, even if others spell the same" {
+  lit = each("000", "001", "010", "011", "100", "101", "110", "111")
+  link = opened(stand_in_query.replace("lit=001", "lit={lit}"))
+  expect (link.recording is not none) == (lit == "001") and link.is_run_lost == (lit != "001")
+}
+
+test "characters that can't be seen don't damage a run" {
+  expect opened("{mam}&run=l1s2%C2%AD84r30R76R66R53%E2%80%8B").recording is not none
+}
+
+test "a query can have 2,000 characters, and no more" {
+  (pause, is_kept) = each(("s1", true), ("s10", false))
+  run = "l1{"s1b1".repeat(489)}{pause}r30R76R66R53"
+  game = played("Mam", "a", run)
+  expect game.outcome() == :won and "{mam}&run={run}".size == 1998 + pause.size
+  for link in [Link.of_win(game), opened("{mam}&run={run}")] {
+    expect link.is_run_lost == not is_kept
+    expect link.query() == if is_kept { "{mam}&run={run}" } else { mam }
+  }
+}
+
+test "five minutes with 400 presses and releases fit beside the longest name and message" {
+  (name, word) = ("& ".repeat(24), "& ".repeat(22) + "&")
+  var game = played(name, word, "S100".repeat(100) + "b10s10".repeat(150))
+  for input in copy game.offer.route { game.advance(Move { input }) }
+  expect game.outcome() == :won and game.postcard().query().size == 226
+  expect opened(Link.of_win(game).query()).recording?.game == game
+}
