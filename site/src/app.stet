@@ -40,9 +40,9 @@ claim before last_sign.keep(card) {
 const config = site.Config { base: "./" }
 
 live offer = play.game?.offer else menu.chosen
-live postcard = sharing.received else last_sign.shown?.card
+live postcard = sharing.received?.card else last_sign.shown?.card
 
-live course = sharing.received?.course()
+live course = sharing.received?.card.course()
   else last_sign.shown?.course
   else @offer?.course
   else Course(menu.sign, [])
@@ -95,8 +95,8 @@ view Stage() {
 }
 
 view Panel() {
-  if sharing.received is some(card) {
-    <PostcardPanel card={card}/>
+  if sharing.received is some(link) {
+    <PostcardPanel link={link}/>
   } else if last_sign.shown is some(won) {
     <LastSignPanel card={won.card}/>
   } else if play.game is some(game) {

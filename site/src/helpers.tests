@@ -1,5 +1,7 @@
 import test_tabs { BrowserTab, css, open_tab, role, wait }
 import ./point { Point }
+import ./spark { Steer }
+import ./tape { Tape }
 
 // The sound is turned off, since it would move every test to Chromium.
 pub fn open_motel(name: Str) -> BrowserTab {
@@ -67,3 +69,61 @@ pub fn mam_run(ticks: Int, slow_ticks: Int = 0) -> Text {
 
 // This burns the pink m and the a, and jumps over the blue m, in 4.3 seconds.
 pub const stand_in_query = "name=mam&lit=001&says=m&run=r49R47s15r83R62"
+
+pub fn mam_query(ticks: Int, slow_ticks: Int = 0) -> Text {
+  "name=mam&lit=010&says=a&run={mam_run(ticks, slow_ticks: slow_ticks)}"
+}
+
+// Opens a link in a browser other than the sender's.
+pub fn open_link(query: Str) -> BrowserTab {
+  tab = open_tab("/?{query}", browser: "friend")
+  tab.click("Sound")
+  tab
+}
+
+pub fn copied_query(tab: BrowserTab) -> Text {
+  wait(1s)
+  tab.click("Copy link")
+  tab.copied()?.cut('?').1 else panic("no link was copied")
+}
+
+// Presses the keys and the switch of a tape, each on its very tick.
+pub fn play_tape(tab: BrowserTab, text: Str) {
+  moves = Tape.read(text)?.moves() else panic("that isn't a tape")
+  start = ticks_played(tab) else panic("no game is running")
+  var steer = Steer.still, is_slow = false
+  for i, move in moves {
+    if move.input.steer == steer and move.is_slow == is_slow and not move.input.jumps { continue }
+    wait_for_tick(tab, start + i)
+    if move.is_slow != is_slow { tab.click("Slow motion") }
+    if key_for(steer) is some(key) { tab.key_up(key) }
+    if key_for(move.input.steer) is some(key) { tab.key_down(key) }
+    if move.input.jumps { tab.press("space") }
+    (steer, is_slow) = (move.input.steer, move.is_slow)
+  }
+
+  wait_for_tick(tab, start + moves.size)
+  if key_for(steer) is some(key) { tab.key_up(key) }
+}
+
+table key_for(steer: Steer) -> Str? {
+  :back    => "left"
+  :still   => none
+  :forward => "right"
+}
+
+// The spark's rays turn by 7 degrees in each tick.
+fn ticks_played(tab: BrowserTab) -> Int? {
+  if tab.count(css("#spark")) == 0 { return none }
+  turn = try tab.attribute(css("#spark .rays"), "transform")
+  (try turn.replace("rotate(", "").replace(")", "").to_int()) / 7
+}
+
+// Long frames get there cheaply, and short ones don't overshoot.
+fn wait_for_tick(tab: BrowserTab, tick: Int) {
+  while ticks_played(tab) is some(now) and now < tick {
+    long_frames = (tick - now) / 6 - 2
+    tab.set_frame_rate(if long_frames > 0 { 10 } else { 100 })
+    wait(if long_frames > 0 { 100ms * long_frames } else { 10ms })
+  }
+}

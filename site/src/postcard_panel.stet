@@ -1,15 +1,23 @@
 // What's under a sign that a friend has sent.
 import icons { Icon }
-import ./postcard { Postcard }
+import ./link { Link }
 import ./sharing
 
-pub view PostcardPanel(card: Postcard) {
+pub view PostcardPanel(link: Link) {
+  card = link.card
+
   <div class="result-panel">
     <div>
       <h2>
         if card.message.is_empty() { "Lights out" } else { "The sign says “{card.message}”" }
       </h2>
       <p role="status">"It said “{card.sign.name}”, until someone ran a spark along it."</p>
+      if link.recording is some(run) {
+        <p class="friends-time">"Your friend took {run.game.seconds.to_fixed(1)} seconds."</p>
+      }
+      if link.is_run_lost {
+        <p class="warning" role="alert">"The run in this link is damaged."</p>
+      }
     </div>
     <div class="actions">
       <button class="primary" on.click={sharing.take_up(card)}>

@@ -3,6 +3,7 @@ import icons { Icon }
 import ./best_times { BestTime }
 import ./game { Game, Outcome }
 import ./last_sign
+import ./link { Link }
 import ./play
 import ./play_panel { StartOver }
 import ./postcard { Postcard }
@@ -32,6 +33,7 @@ fn verdict(game: Game, outcome: Outcome) -> Text {
 pub view ResultPanel(game: Game, outcome: Outcome) {
   // These buttons take the pad's place, so they wait for a thumb that's still steering to stop.
   var is_arriving = true
+  live is_own_win = outcome == :won and play.driver == :player
 
   task arrive {
     await sleep(800ms)
@@ -46,8 +48,8 @@ pub view ResultPanel(game: Game, outcome: Outcome) {
     <div class="actions" class.arriving={@is_arriving}>
       if outcome != :fell {
         <ShareButtons
-          card={game.postcard()}
-          is_primary={outcome == :won and play.driver == :player}
+          link={if @is_own_win { Link.of_win(game) } else { Link.picture(game.postcard()) }}
+          is_primary={@is_own_win}
         />
       }
       <StartOver is_primary={outcome != :won}/>
@@ -66,15 +68,17 @@ pub view LastSignPanel(card: Postcard) {
       <p role="status">"It said “{card.sign.name}”, until you ran a spark along it."</p>
     </div>
     <div class="actions">
-      <ShareButtons card={card} is_primary={true}/>
+      <ShareButtons link={Link.picture(card)} is_primary={true}/>
       <button on.click={last_sign.put_away()}>"Back to the menu"</button>
     </div>
   </div>
 }
 
-view ShareButtons(card: Postcard, is_primary: Bool) {
-  <button class.primary={is_primary} on.click={sharing.copy_link(card)}>
+view ShareButtons(link: Link, is_primary: Bool) {
+  <button class.primary={is_primary} on.click={sharing.copy_link(link)}>
     <Icon name={icons.link}/>"Copy link"
   </button>
-  <button on.click={sharing.save_picture(card)}><Icon name={icons.download}/>"Save picture"</button>
+  <button on.click={sharing.save_picture(link.card)}>
+    <Icon name={icons.download}/>"Save picture"
+  </button>
 }

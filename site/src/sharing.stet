@@ -4,13 +4,14 @@ import router
 import url
 import widgets/toasts
 import ./camera
+import ./link { Link }
 import ./menu
 import ./postcard { Postcard }
 
 const scene_styles: Str = embed "../scene.css"
 
 live query: Text = url.parse(router.url)?.query else ""
-pub live received = Postcard.from_query(@query)
+pub live received = Link.from_query(@query)
 
 task report_damaged_link {
   if router.query("name") is not none and @received is none {
@@ -27,14 +28,18 @@ pub fn take_up(card: Postcard) {
   put_away()
 }
 
-pub action copy_link(card: Postcard) {
+pub action copy_link(link: Link) {
   skip if running
 
-  link = "{window.location.origin}{window.location.pathname}?{card.query()}"
-  if await Clipboard.write(link) {
-    toasts.show("The link is copied. Send it to a friend.", kind: :success)
+  address = "{window.location.origin}{window.location.pathname}?{link.query()}"
+  caveat = if link.is_run_lost { ", but it's only the picture, as the run wasn't kept" } else { "" }
+  if await Clipboard.write(address) {
+    toasts.show("The link is copied{caveat}. Send it to a friend.", kind: :success)
   } else {
-    toasts.show("This browser wouldn't copy it, so here's the link: {link}", duration: 0s)
+    toasts.show(
+      "This browser wouldn't copy it, so here's the link{caveat}: {address}",
+      duration: 0s,
+    )
   }
 }
 

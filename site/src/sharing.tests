@@ -1,5 +1,8 @@
 import test_tabs { BrowserTab, css, open_tab, wait }
-import ./helpers { jump_past, open_motel, start_game, status, tubes }
+import ./helpers {
+  copied_query, jump_past, mam_query, mam_run, open_link, open_motel, play_tape, stand_in_query,
+  start_game, status, tubes,
+}
 
 with test_tabs
 
@@ -55,4 +58,43 @@ test "the saved picture has the sign as it was left, and its flicker" {
   expect file.name == "ns.svg" and file.text().contains("@keyframes flicker")
   tags = file.text().split('<').list().filter(tag => tag.contains("data-letter"))
   expect tags.map(tag => tag.contains(" lit")) == [false, true]
+}
+
+test "the link of a win has its run, and the friend sees the time that the sender saw" {
+  set_time_limit(120s)
+  (word, sent, time) = each(
+    ("a", mam_query(510), "8.5"),
+    ("a", mam_query(480, slow_ticks: 120), "10.0"),
+    ("m", "{stand_in_query}", "4.3"),
+  )
+  tab = start_game("Mam", word)
+  play_tape(tab, sent.cut_text("&run=").1 else "")
+  expect status(tab).starts_with("You burned it out in {time} seconds.")
+  expect copied_query(tab) == sent and tab.is_visible("The link is copied. Send it to a friend.")
+
+  friend = open_link(sent)
+  expect tubes(friend, "") == "mam" and tubes(friend, ".lit") == word
+  expect friend.count(css("#letter-0.lit")) == 0
+  expect friend.is_visible("Your friend took {time} seconds.") and not friend.is_visible(notice)
+}
+
+const notice = "The run in this link is damaged."
+
+test "a link whose run is damaged shows its picture and a notice, and an old link just its picture" {
+  whole = mam_query(510)
+  (sent, word, has_notice) = each(
+    (whole.replace("lit=010", "lit=110"), "ma", true),
+    (whole.replace("R76R66R53", ""), "a", true),
+    ("name=mam&lit=010&says=a", "a", false),
+  )
+  tab = open_link(sent)
+  expect tubes(tab, ".lit") == word and tab.is_visible("The sign says “{word}”")
+  expect tab.is_visible(notice) == has_notice and not tab.screen().contains("seconds")
+  expect tab.texts(css(".panel button")) == ["Try this sign", "Make your own"]
+}
+
+test "a lost run's link is its picture, and copying it makes no fuss" {
+  tab = burn_a_sign()
+  expect copied_query(tab) == "name=ns&lit=01&says=s"
+  expect tab.is_visible("The link is copied. Send it to a friend.")
 }
