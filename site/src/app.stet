@@ -40,9 +40,10 @@ claim before last_sign.keep(card) {
 const config = site.Config { base: "./" }
 
 live offer = play.game?.offer else menu.chosen
-live postcard = sharing.received?.card else last_sign.shown?.card
+live friends_link = if play.is_watching { none } else { sharing.received }
+live postcard = @friends_link?.card else last_sign.shown?.card
 
-live course = sharing.received?.card.course()
+live course = @friends_link?.card.course()
   else last_sign.shown?.course
   else @offer?.course
   else Course(menu.sign, [])
@@ -58,12 +59,19 @@ task make_way_for_postcard {
   last_sign.put_away()
 }
 
+// Back or Forward can also leave a link while its run is playing.
+task stop_watching {
+  run while play.is_watching and sharing.received is none
+
+  play.leave()
+}
+
 view Page() {
   <main
     class="dark"
     class.running={play.is_running}
     class.finished={@outcome is not none or @postcard is not none}
-    class.received={sharing.received is not none}
+    class.received={sharing.received is not none and not sharing.has_watched}
     on.keydown={keys.press(event)}
     on.keyup={keys.release(event)}
   >
@@ -95,7 +103,7 @@ view Stage() {
 }
 
 view Panel() {
-  if sharing.received is some(link) {
+  if @friends_link is some(link) {
     <PostcardPanel link={link}/>
   } else if last_sign.shown is some(won) {
     <LastSignPanel card={won.card}/>

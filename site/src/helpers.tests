@@ -127,3 +127,7 @@ fn wait_for_tick(tab: BrowserTab, tick: Int) {
     wait(if long_frames > 0 { 100ms * long_frames } else { 10ms })
   }
 }
+
+pub fn all_stored(tab: BrowserTab) -> List<Text?> {
+  tab.stored_keys(:local).map(key => tab.stored(:local, key))
+}

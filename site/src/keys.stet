@@ -5,7 +5,7 @@ import ./play
 pub fn press(event: KeyEvent) {
   if play.game is none or event.in_text_field or event.ctrl or event.meta or event.alt { return }
   match event.key {
-    "r" | "R" => if not event.repeat { play.start_over() }
+    "r" | "R" => if not event.repeat and not play.is_watching { play.start_over() }
     "Escape" => play.leave()
     else => if play.is_running { move_spark(event) }
   }

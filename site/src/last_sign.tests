@@ -1,5 +1,5 @@
 import test_tabs { BrowserTab, css, open_tab, wait }
-import ./helpers { jump_past, open_motel, start_game, status, tubes }
+import ./helpers { all_stored, jump_past, open_motel, start_game, status, tubes }
 
 with test_tabs
 
@@ -101,10 +101,6 @@ test "the last sign can be saved, and the menu is then as it was left" {
   tab.click("Back to the menu")
   tab.focus("Your own message")
   expect tab.screen() == as_left
-}
-
-fn all_stored(tab: BrowserTab) -> List<Text?> {
-  tab.stored_keys(:local).map(key => tab.stored(:local, key))
 }
 
 test "looking at a friend's sign changes nothing that's remembered" {

@@ -7,13 +7,14 @@ import ./last_sign
 import ./offer { Offer }
 import ./options
 import ./point { Point }
+import ./recording { Recording }
 import ./sounds
 import ./tape { Move, seconds_per_tick }
 
 const zoom_seconds = 0.8
 const camera_stiffness = 3.0
 
-pub type Driver = player | page
+pub type Driver = player | page | friend(moves: Frozen<List<Move>>)
 
 pub var game: Game? = none
 pub var driver = Driver.player
@@ -26,7 +27,16 @@ pub var camera_x = 0.0
 pub var zoom = 0.0
 
 pub live is_running = @game is some(game) and not game.run.is_over()
-live tick_seconds = seconds_per_tick(options.is_slow)
+pub live is_watching = @game is not none and @driver is :friend(_)
+
+// A friend's run keeps the pace at which it was made.
+live is_slow = if @is_running and (@driver, @game) is (:friend(moves), some(game)) {
+  moves[game.ticks].is_slow
+} else {
+  options.is_slow
+}
+
+live tick_seconds = seconds_per_tick(@is_slow)
 live wanted_zoom = if @is_running { 1.0 } else { 0.0 }
 
 // The dotted line and the advice both come from this, so they can't disagree.
@@ -52,6 +62,10 @@ pub fn start(offer: Frozen<Offer>, driven_by: Driver = :player) {
   Window.focus("stage")
 }
 
+pub fn watch(recording: Recording) {
+  start(recording.game.offer, driven_by: :friend(Frozen.of(recording.game.tape.moves())))
+}
+
 pub fn start_over() {
   if @game?.offer is some(offer) { start(offer) }
 }
@@ -71,8 +85,8 @@ task run_ticks {
     last_frame = frame
     unspent += seconds
     while unspent >= @tick_seconds and @is_running {
-      tick()
       unspent -= @tick_seconds
+      tick()
     }
 
     trail = @game?.trail else return
@@ -86,16 +100,19 @@ fn tick() {
   input = match @driver {
     :player => controls.take_input()
     :page => playing.next_in_route() else panic("a route lasts until the star")
+    :friend(moves) => moves[playing.ticks].input
   }
 
   before = playing.run.spark
-  playing.advance(Move { input, is_slow: options.is_slow })
+  playing.advance(Move { input, is_slow: @is_slow })
   @game = playing
   sounds.follow(before, playing.run.spark)
   if @driver == :player and playing.outcome() == :won {
     best_times.record(playing.offer.value, playing.seconds)
     last_sign.keep(playing.postcard())
   }
+
+  if @is_watching and not @is_running { leave() }
 }
 
 task zoom_camera {

@@ -40,11 +40,18 @@ pub view PlayPanel(game: Game) {
       match play.driver {
         :player => "{advice(game.situation(), play.line?.cue(game.run.spark))}"
         :page => "These are the jumps that the page found."
+        :friend(_) => "This is your friend's run."
       }
     </p>
     <div class="actions">
-      <StartOver/>
-      <button on.click={play.leave()}>"Change the sign"</button>
+      if play.is_watching {
+        <button aria-label="Back to the sign" on.click={play.leave()}>
+          "Back to the sign"<kbd>"Esc"</kbd>
+        </button>
+      } else {
+        <StartOver/>
+        <button on.click={play.leave()}>"Change the sign"</button>
+      }
     </div>
     if play.driver == :player { <Pad/> }
   </div>

@@ -20,7 +20,12 @@ pub view PostcardPanel(link: Link) {
       }
     </div>
     <div class="actions">
-      <button class="primary" on.click={sharing.take_up(card)}>
+      if link.recording is some(run) {
+        <button class="primary" on.click={sharing.watch(run)}>
+          <Icon name={icons.play}/>"Watch the run"
+        </button>
+      }
+      <button class.primary={link.recording is none} on.click={sharing.take_up(card)}>
         <Icon name={icons.zap}/>"Try this sign"
       </button>
       <button on.click={sharing.put_away()}>"Make your own"</button>

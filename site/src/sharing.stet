@@ -6,12 +6,17 @@ import widgets/toasts
 import ./camera
 import ./link { Link }
 import ./menu
+import ./play
 import ./postcard { Postcard }
+import ./recording { Recording }
 
 const scene_styles: Str = embed "../scene.css"
 
 live query: Text = url.parse(router.url)?.query else ""
 pub live received = Link.from_query(@query)
+
+// Someone who has seen the sign burn for real isn't shown it burning down again.
+pub var has_watched = false
 
 task report_damaged_link {
   if router.query("name") is not none and @received is none {
@@ -20,6 +25,11 @@ task report_damaged_link {
 }
 
 pub fn put_away() { router.push("./") }
+
+pub fn watch(recording: Recording) {
+  @has_watched = true
+  play.watch(recording)
+}
 
 // Sets the menu to the sign that a friend sent.
 pub fn take_up(card: Postcard) {

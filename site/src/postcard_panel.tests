@@ -1,0 +1,75 @@
+import test_tabs { BrowserTab, css, wait }
+import ./helpers { all_stored, mam_query, open_link, stand_in_query, tubes }
+
+with test_tabs
+
+fn is_friends_sign_up(tab: BrowserTab) -> Bool {
+  tab.is_visible("Watch the run") and tubes(tab, ".lit") == "a" and tab.count(css("#spark")) == 0
+}
+
+test "watching burns a freshly lit sign in the sender's time, and changes nothing that's remembered" {
+  set_time_limit(120s)
+  tab = open_link(mam_query(510))
+  before = all_stored(tab)
+  tab.set_frame_rate(20)
+  tab.click("Watch the run")
+  began = Clock.now()
+  var readings = List<Text>()
+  while not is_friends_sign_up(tab) {
+    if readings.last() != tubes(tab, ".lit") { readings.push(tubes(tab, ".lit")) }
+    wait(100ms)
+  }
+
+  expect readings == ["mam", "am", "a"] and 8.5s <= Clock.now() - began <= 8.6s
+  tab.click("Make your own")
+  expect tab.value("Motel name") == "Golden Horse Motel" and not tab.is_visible("Your last sign")
+  expect all_stored(tab) == before
+  tab.type("Motel name", "Mam")
+  tab.type("Your own message", "a")
+  expect tab.is_enabled("Light the spark") and tab.count(css(".best")) == 0
+}
+
+test "a run keeps its own slow motion, whatever the viewer's switch says" {
+  set_time_limit(120s)
+  tab = open_link(mam_query(480, slow_ticks: 120))
+  if each(false, true) { tab.click("Slow motion") }
+  tab.set_frame_rate(20)
+  tab.click("Watch the run")
+  wait(9.95s)
+  expect tab.count(css("#spark")) == 1
+  wait(200ms)
+  expect is_friends_sign_up(tab)
+}
+
+test "Esc or the button stops the watching, and no other key disturbs it" {
+  set_time_limit(120s)
+  tab = open_link(mam_query(230))
+  tab.set_frame_rate(10)
+  tab.click("Watch the run")
+  tab.key_down("left")
+  for key in ["space", "r"] { tab.press(key) }
+  wait(2.5s)
+  expect tubes(tab, ".lit") == "am" and tab.count(css(".panel button")) == 1
+  if each(false, true) { tab.press("escape") } else { tab.click("Back to the sign") }
+  expect is_friends_sign_up(tab)
+}
+
+test "a stand-in's run is watched on the course that it was made on" {
+  tab = open_link(stand_in_query)
+  tab.set_frame_rate(10)
+  tab.click("Watch the run")
+  expect tab.count(css("#letter-0.needed")) == 1 and tab.count(css(".bracket")) == 2
+  wait(4.1s)
+  expect tubes(tab, ".lit:not(.needed)") == "m" and tubes(tab, ".lit.needed") == ""
+  wait(1s)
+  expect tab.is_visible("Watch the run") and tab.count(css("#letter-2.lit.needed")) == 1
+}
+
+test "leaving the link by the browser's buttons stops the watching" {
+  tab = open_link(mam_query(510))
+  tab.click("Make your own")
+  tab.back()
+  tab.click("Watch the run")
+  tab.forward()
+  expect tab.is_visible("Light the spark") and tab.count(css("#spark")) == 0
+}
