@@ -71,6 +71,10 @@
 .trail { stroke: #ffc23d; stroke-opacity: 0.6; }
 .rays { stroke: #ffe9a0; stroke-width: 3; }
 
+.rival circle { fill: #dcd8ff22; }
+.rival path { stroke: #dcd8ffcc; stroke-width: 4; fill: #090a1f99; }
+.rival text { fill: #dcd8ff; stroke: #090a1f; stroke-width: 6; paint-order: stroke; font-size: 32px; text-anchor: middle; }
+
 .aim { color: #8b87a8; stroke: currentColor; stroke-width: 6; stroke-dasharray: 0 17; }
 .aim[data-landing="safe"] { color: #8dff9c; }
 .aim[data-landing="too_far"] { color: #ffc94d; }

@@ -14,6 +14,7 @@ import ./play
 import ./play_panel { PlayPanel }
 import ./postcard_panel { PostcardPanel }
 import ./result_panel { LastSignPanel, ResultPanel }
+import ./rival_sparkle { RivalSparkle }
 import ./scene { Scene }
 import ./sharing
 import ./sparkle { AimLine, Sparkle }
@@ -96,6 +97,9 @@ view Stage() {
     frame={camera.following(play.camera_x, play.zoom, @course)}
   >
     if play.is_running and play.game is some(game) {
+      if play.rival is some(rival) {
+        <RivalSparkle label={rival.owner.label} position={rival.position(play.drawn_seconds)}/>
+      }
       if play.line is some(line) { <AimLine jump={line}/> }
       <Sparkle game={game} position={play.spark_position}/>
     }

@@ -8,6 +8,7 @@ import ./offer { Offer }
 import ./options
 import ./point { Point }
 import ./recording { Recording }
+import ./rival { Owner, Rival }
 import ./sounds
 import ./tape { Move, seconds_per_tick }
 
@@ -19,8 +20,15 @@ pub type Driver = player | page | friend(moves: Frozen<List<Move>>)
 pub var game: Game? = none
 pub var driver = Driver.player
 
+// A race lasts until the player leaves the course, but its rival sits out "Show me".
+var raced: Rival? = none
+pub live rival = if @driver == :player { @raced } else { none }
+
 // Frames fall between ticks, so the spark is drawn between its last two positions.
 pub var spark_position = Point {}
+
+// This is the time at which the spark was there, and the rival is drawn as it was then too.
+pub var drawn_seconds = 0.0
 
 // The camera trails the spark. Its zoom goes from 0, for the whole sign, to 1.
 pub var camera_x = 0.0
@@ -52,6 +60,7 @@ pub live line: Aim? = if @is_running
 pub fn start(offer: Frozen<Offer>, driven_by: Driver = :player) {
   fresh = Game(offer)
   @spark_position = fresh.trail[0]
+  @drawn_seconds = 0.0
   if @zoom == 0.0 { @camera_x = @spark_position.x }
   @game = fresh
   @driver = driven_by
@@ -66,11 +75,19 @@ pub fn watch(recording: Recording) {
   start(recording.game.offer, driven_by: :friend(Frozen.of(recording.game.tape.moves())))
 }
 
+pub fn race(owner: Owner, recording: Recording) {
+  @raced = Rival(owner, recording)
+  start(recording.game.offer)
+}
+
 pub fn start_over() {
   if @game?.offer is some(offer) { start(offer) }
 }
 
-pub fn leave() { @game = none }
+pub fn leave() {
+  @game = none
+  @raced = none
+}
 
 // A hidden tab gets no frames, so a long gap between two counts as a short one.
 fn seconds_between(last_frame: F64, frame: F64) -> F64 { min(frame - last_frame, 100.0) / 1000.0 }
@@ -89,8 +106,9 @@ task run_ticks {
       tick()
     }
 
-    trail = @game?.trail else return
-    @spark_position = trail[1].toward(trail[0], unspent / @tick_seconds)
+    playing = @game else return
+    @spark_position = playing.trail[1].toward(playing.trail[0], unspent / @tick_seconds)
+    @drawn_seconds = playing.seconds - @tick_seconds + unspent
     @camera_x += (@spark_position.x - @camera_x) * camera_stiffness * seconds
   }
 }

@@ -21,8 +21,11 @@ pub view PostcardPanel(link: Link) {
     </div>
     <div class="actions">
       if link.recording is some(run) {
-        <button class="primary" on.click={sharing.watch(run)}>
+        <button on.click={sharing.watch(run)}>
           <Icon name={icons.play}/>"Watch the run"
+        </button>
+        <button class="primary" on.click={sharing.race(card, run)}>
+          <Icon name={icons.flag}/>"Race it"
         </button>
       }
       <button class.primary={link.recording is none} on.click={sharing.take_up(card)}>

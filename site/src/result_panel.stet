@@ -43,7 +43,14 @@ pub view ResultPanel(game: Game, outcome: Outcome) {
   <div class="result-panel">
     <div>
       <h2>{headline(game, outcome)}</h2>
-      <p role="status">{verdict(game, outcome)}<BestTime offer={game.offer.value}/></p>
+      <p role="status">
+        {verdict(game, outcome)}
+        if outcome == :won and play.rival is some(rival) {
+          " "
+          <strong class="comparison">{rival.comparison(game.seconds)}</strong>
+        }
+        <BestTime offer={game.offer.value}/>
+      </p>
     </div>
     <div class="actions" class.arriving={@is_arriving}>
       if outcome != :fell {

@@ -38,6 +38,11 @@ pub fn take_up(card: Postcard) {
   put_away()
 }
 
+pub fn race(card: Postcard, recording: Recording) {
+  take_up(card)
+  play.race(:friend, recording)
+}
+
 pub action copy_link(link: Link) {
   skip if running
 

@@ -1,0 +1,96 @@
+import test_tabs { BrowserTab, becomes_true, css, wait }
+import ./helpers {
+  copied_query, jump_past, mam_query, mam_run, open_link, play_tape, position_of, spark_at,
+  stand_in_query, status, tubes,
+}
+
+with test_tabs
+
+const first_bracket = Point { x: -274.0, y: -110.0 }
+
+// The letters are 188, 118 and 188 wide and 18 apart, and the star is 190 past them.
+const star = Point { x: 720.0, y: -70.0 }
+
+fn race(query: Str) -> BrowserTab {
+  tab = open_link(query)
+  tab.set_frame_rate(10)
+  tab.click("Race it")
+  tab
+}
+
+fn comparison(tab: BrowserTab) -> Text { tab.texts(css(".comparison")).join("") }
+
+test "the rival waits for the first move, and each win is compared with the same rival" {
+  set_time_limit(240s)
+  tab = race(mam_query(510))
+  wait(5s)
+  expect spark_at(tab) == first_bracket and position_of(tab, "#rival") == first_bracket
+  expect tab.texts(css("#clock")) == ["0.0"] and tab.texts(css("#rival")) == ["Friend"]
+
+  for (ticks, expected) in [
+    (510, "A dead heat."),
+    (630, "Your friend was 2.0 seconds quicker."),
+    (420, "You beat your friend by 1.5 seconds."),
+  ] {
+    play_tape(tab, mam_run(ticks))
+    expect comparison(tab) == expected and copied_query(tab) == mam_query(ticks)
+    tab.click("Start over")
+    expect position_of(tab, "#rival") == first_bracket
+  }
+}
+
+test "a rival that finishes burns nothing and wins nothing, and the player's win is their own" {
+  set_time_limit(240s)
+  tab = race(mam_query(510))
+  play_tape(tab, "l1s599")
+  expect position_of(tab, "#rival") == star and tubes(tab, ".lit") == "mam"
+  expect tab.texts(css(".score dd")) == ["a", "2", "10.0"] and tab.count(css(".star.lit")) == 0
+  expect tab.stored_keys(:local) == ["menu", "sound"]
+
+  play_tape(tab, "s375r30R76R66R53")
+  expect status(tab).ends_with("Your best is 20.0 seconds.")
+    and copied_query(tab) == mam_query(1200)
+}
+
+test "a rival with slow motion reaches the star at its own time, whatever the player's switch says" {
+  set_time_limit(120s)
+  tab = race(mam_query(480, slow_ticks: 120))
+  if each(false, true) { tab.click("Slow motion") }
+  tab.key_down("left")
+  wait(9.5s)
+  tab.set_frame_rate(100)
+  expect becomes_true(1s, () => position_of(tab, "#rival") == star)
+  expect tab.texts(css("#clock")) == ["10.0"]
+}
+
+test "a lost run isn't compared, the rival sits out the page's run, and the menu ends the race" {
+  set_time_limit(120s)
+  tab = race(mam_query(510))
+  tab.set_frame_rate(60)
+  jump_past(tab, 50.0)
+  tab.set_frame_rate(10)
+  tab.press("space")
+  wait(3s)
+  expect tab.is_visible("The spark fell") and comparison(tab) == ""
+
+  tab.click("Show me")
+  expect tab.count(css("#rival")) == 0
+  wait(5s)
+  expect status(tab).starts_with("The page took") and comparison(tab) == ""
+  tab.click("My turn")
+  expect position_of(tab, "#rival") == first_bracket
+
+  tab.press("escape")
+  expect tab.value("Motel name") == "mam" and tab.value("Your own message") == "a"
+  tab.click("Light the spark")
+  expect tab.count(css("#spark")) == 1 and tab.count(css("#rival")) == 0
+}
+
+test "a stand-in's run is raced on the usual course, and Back returns to its sign" {
+  tab = race(stand_in_query)
+  expect tab.count(css(".needed")) == 1 and tab.count(css("#letter-0.needed")) == 1
+  expect tab.count(css("#rival")) == 1
+  tab.back()
+  tab.click("Watch the run")
+  expect tab.count(css("#spark")) == 1 and tab.count(css("#rival")) == 0
+}
