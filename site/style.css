@@ -45,6 +45,24 @@ h1 {
 
 #stage { position: relative; flex: 1; min-height: 13rem; outline: none; }
 .scene { position: absolute; width: 100%; height: 100%; }
+.stage-edges { position: absolute; inset: 0; pointer-events: none; }
+
+/* It's below the letters, where it hides no landing. */
+.rival-marker {
+  position: absolute;
+  bottom: 0.5rem;
+  display: flex;
+  gap: 0.3rem;
+  align-items: center;
+  padding: 0.15rem 0.6rem;
+  border: 1px solid #dcd8ff88;
+  border-radius: 2rem;
+  background: #090a1fd0;
+  color: #dcd8ff;
+}
+
+.rival-marker[data-side="left"] { left: 0.4rem; }
+.rival-marker[data-side="right"] { right: 0.4rem; flex-direction: row-reverse; }
 
 .panel {
   display: grid;

@@ -14,7 +14,7 @@ import ./play
 import ./play_panel { PlayPanel }
 import ./postcard_panel { PostcardPanel }
 import ./result_panel { LastSignPanel, ResultPanel }
-import ./rival_sparkle { RivalSparkle }
+import ./rival_sparkle { RivalMarker, RivalSparkle }
 import ./scene { Scene }
 import ./sharing
 import ./sparkle { AimLine, Sparkle }
@@ -90,11 +90,13 @@ view Page() {
 }
 
 view Stage() {
+  live frame = camera.following(play.camera_x, play.zoom, @course)
+
   <Scene
     course={@course}
     lit={@lit}
     is_star_lit={@outcome is some(:won | :misspelled) or @postcard is not none}
-    frame={camera.following(play.camera_x, play.zoom, @course)}
+    frame={@frame}
   >
     if play.is_running and play.game is some(game) {
       if play.rival is some(rival) {
@@ -104,6 +106,13 @@ view Stage() {
       <Sparkle game={game} position={play.spark_position}/>
     }
   </Scene>
+  if play.is_running and play.rival is some(rival) {
+    <RivalMarker
+      label={rival.owner.label}
+      position={rival.position(play.drawn_seconds)}
+      frame={@frame}
+    />
+  }
 }
 
 view Panel() {

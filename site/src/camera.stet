@@ -19,3 +19,12 @@ pub fn following(x: F64, zoom: F64, course: Course) -> Frame {
   eased = zoom * zoom * (3.0 - 2.0 * zoom)
   whole_sign(course) * (1.0 - eased) + close_up * eased
 }
+
+pub type Side = left | right
+
+// Says which way x is, if it's out of view. The aspect is the stage's width over its height.
+pub fn Frame.side_beyond(self, x: F64, aspect: F64) -> Side? {
+  from_middle = x - (@left + @width / 2.0)
+  if from_middle.abs() <= max(@width, @height * aspect) / 2.0 { return none }
+  if from_middle < 0.0 { :left } else { :right }
+}

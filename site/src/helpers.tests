@@ -119,13 +119,17 @@ fn ticks_played(tab: BrowserTab) -> Int? {
   (try turn.replace("rotate(", "").replace(")", "").to_int()) / 7
 }
 
-// Long frames get there cheaply, and short ones don't overshoot.
+// Long frames get close cheaply, and short ones, with a tick at most in each, don't overshoot.
 fn wait_for_tick(tab: BrowserTab, tick: Int) {
-  while ticks_played(tab) is some(now) and now < tick {
-    long_frames = (tick - now) / 6 - 2
-    tab.set_frame_rate(if long_frames > 0 { 10 } else { 100 })
-    wait(if long_frames > 0 { 100ms * long_frames } else { 10ms })
+  long_frames = (tick - (ticks_played(tab) else return)) / 6 - 3
+  if long_frames > 0 {
+    tab.set_frame_rate(10)
+    wait(100ms * long_frames)
   }
+
+  tab.set_frame_rate(100)
+  if long_frames > 0 { wait(100ms) }
+  while ticks_played(tab) is some(now) and now < tick { wait(max(10ms, 16ms * (tick - now - 1))) }
 }
 
 pub fn all_stored(tab: BrowserTab) -> List<Text?> {

@@ -1,4 +1,4 @@
-import test_tabs { BrowserTab, becomes_true, css, wait }
+import test_tabs { BrowserTab, becomes_true, css, role, wait }
 import ./helpers {
   copied_query, jump_past, mam_query, mam_run, open_link, play_tape, position_of, spark_at,
   stand_in_query, status, tubes,
@@ -13,6 +13,7 @@ const star = Point { x: 720.0, y: -70.0 }
 
 fn race(query: Str) -> BrowserTab {
   tab = open_link(query)
+  tab.resize(360, 640)
   tab.set_frame_rate(10)
   tab.click("Race it")
   tab
@@ -93,4 +94,26 @@ test "a stand-in's run is raced on the usual course, and Back returns to its sig
   tab.back()
   tab.click("Watch the run")
   expect tab.count(css("#spark")) == 1 and tab.count(css("#rival")) == 0
+}
+
+test "a marker at the edge points to the rival, just while it's out of view" {
+  set_time_limit(240s)
+  tab = race(mam_query(510))
+  wait(1s)
+  expect tab.count(css(".rival-marker")) == 0
+
+  // The player gets to the last letter while the rival is still on the first bracket.
+  play_tape(tab, "r30R76R66s30")
+  expect tab.bounding_box(css("#rival path")).x < 0.0
+  expect tab.bounding_box(role(:img, "Friend is off to the left")).x < 10.0
+
+  tab.press("r")
+  play_tape(tab, "l1s520")
+  marker = tab.bounding_box(role(:img, "Friend is off to the right"))
+  expect tab.bounding_box(css("#rival path")).x > 360.0 and 350.0 < marker.x + marker.width <= 360.0
+
+  // A wide window sees the star, though it's outside the camera's frame.
+  tab.resize(1280, 640)
+  wait(200ms)
+  expect tab.bounding_box(css("#rival path")).x < 1280.0 and tab.count(css(".rival-marker")) == 0
 }
