@@ -29,12 +29,12 @@ claim before best_times.record(for_offer, seconds) {
 }
 
 // Likewise, the last sign is only ever that of a game that was won, with just its survivors lit.
-claim before last_sign.keep(card) {
+claim before last_sign.keep(link) {
   any Game.outcome(judged) returned verdict {
     verdict == :won
-      and identical(card.sign, judged.offer.course.sign)
-      and card.lit == judged.run.lit
-      and card.message == judged.offer.word
+      and identical(link.card.sign, judged.offer.course.sign)
+      and link.card.lit == judged.run.lit
+      and link.card.message == judged.offer.word
   }
 }
 
@@ -42,7 +42,7 @@ const config = site.Config { base: "./" }
 
 live offer = play.game?.offer else menu.chosen
 live friends_link = if play.is_watching { none } else { sharing.received }
-live postcard = @friends_link?.card else last_sign.shown?.card
+live postcard = @friends_link?.card else last_sign.shown?.link.card
 
 live course = @friends_link?.card.course()
   else last_sign.shown?.course
@@ -119,7 +119,7 @@ view Panel() {
   if @friends_link is some(link) {
     <PostcardPanel link={link}/>
   } else if last_sign.shown is some(won) {
-    <LastSignPanel card={won.card}/>
+    <LastSignPanel link={won.link}/>
   } else if play.game is some(game) {
     if @outcome is some(outcome) {
       <ResultPanel game={game} outcome={outcome}/>

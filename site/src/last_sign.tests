@@ -1,5 +1,8 @@
 import test_tabs { BrowserTab, css, open_tab, wait }
-import ./helpers { all_stored, jump_past, open_motel, start_game, status, tubes }
+import ./helpers {
+  all_stored, copied_query, jump_past, mam_query, mam_run, open_motel, play_tape, start_game,
+  status, tubes,
+}
 
 with test_tabs
 
@@ -51,7 +54,7 @@ test "a won sign outlasts a fall, the page's own win and a reload" {
   expect tubes(tab, "") == "mam" and tubes(tab, ".lit") == "a"
   expect tab.is_visible("The sign says “a”") and tab.count(css(".finished .star.lit")) == 1
   tab.click("Copy link")
-  expect tab.copied() == link and link?.cut('?').1 == mam
+  expect tab.copied() == link and link?.cut('?').1?.cut_text("&run=").0 == mam
   tab.click("Back to the menu")
   expect tab.value("Motel name") == "Motel"
 }
@@ -136,4 +139,23 @@ test "the widest last sign and its button fit on a small phone" {
   expect not tab.overflows_horizontally(css("html"))
   tab.click("Your last sign")
   expect not tab.overflows_horizontally(css("html"))
+}
+
+const copied = "The link is copied. Send it to a friend."
+
+const only_picture =
+  "The link is copied, but it's only the picture, as the run wasn't kept. Send it to a friend."
+
+test "the last sign's link has its stored run, unless that's damaged, or from before runs were kept" {
+  (run, sent, toast) = each<(Text?, Text, Text)>(
+    (some("\"{mam_run(510)}\""), mam_query(510), copied),
+    (none, mam, copied),
+    (some("\"l1s284r30\""), mam, only_picture),
+    (some("\"l1s2"), mam, only_picture),
+  )
+  tab = open_after_winning(mam)
+  tab.store(:local, "last-run", run)
+  tab.reload()
+  tab.click("Your last sign")
+  expect tubes(tab, ".lit") == "a" and copied_query(tab) == sent and tab.is_visible(toast)
 }

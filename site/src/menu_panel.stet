@@ -38,7 +38,7 @@ pub view MenuPanel() {
     <Words/>
     <p class="briefing" role="status"><Briefing/></p>
     <div class="actions">
-      if last_sign.kept is not none {
+      if last_sign.is_kept {
         <button type="button" on.click={last_sign.put_up()}>"Your last sign"</button>
       }
       <button type="button" disabled={menu.chosen is none} on.click={start(:page)}>

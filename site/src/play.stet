@@ -4,6 +4,7 @@ import ./best_times
 import ./controls
 import ./game { Game }
 import ./last_sign
+import ./link { Link }
 import ./offer { Offer }
 import ./options
 import ./point { Point }
@@ -127,7 +128,7 @@ fn tick() {
   sounds.follow(before, playing.run.spark)
   if @driver == :player and playing.outcome() == :won {
     best_times.record(playing.offer.value, playing.seconds)
-    last_sign.keep(playing.postcard())
+    last_sign.keep(Link.of_win(playing))
   }
 
   if @is_watching and not @is_running { leave() }

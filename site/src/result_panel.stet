@@ -6,7 +6,6 @@ import ./last_sign
 import ./link { Link }
 import ./play
 import ./play_panel { StartOver }
-import ./postcard { Postcard }
 import ./sharing
 
 fn headline(game: Game, outcome: Outcome) -> Text {
@@ -68,14 +67,14 @@ pub view ResultPanel(game: Game, outcome: Outcome) {
   </div>
 }
 
-pub view LastSignPanel(card: Postcard) {
+pub view LastSignPanel(link: Link) {
   <div class="result-panel">
     <div>
-      <h2>"The sign says “{card.message}”"</h2>
-      <p role="status">"It said “{card.sign.name}”, until you ran a spark along it."</p>
+      <h2>"The sign says “{link.card.message}”"</h2>
+      <p role="status">"It said “{link.card.sign.name}”, until you ran a spark along it."</p>
     </div>
     <div class="actions">
-      <ShareButtons link={Link.picture(card)} is_primary={true}/>
+      <ShareButtons link={link} is_primary={true}/>
       <button on.click={last_sign.put_away()}>"Back to the menu"</button>
     </div>
   </div>
