@@ -20,7 +20,7 @@ import ./sharing
 import ./sparkle { AimLine, Sparkle }
 
 // Whichever handler or task gets there, a best time is only ever the time of a game that was won.
-claim before best_times.record(for_offer, seconds) {
+claim before best_times.record(for_offer, seconds, _) {
   any Game.outcome(judged) returned verdict {
     verdict == :won
       and identical(judged.offer.value, for_offer)

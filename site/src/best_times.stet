@@ -1,7 +1,10 @@
-// Remembers the player's best time for each word in each name.
+// Remembers the player's best time for each word in each name, and the run that set it.
+import icons { Icon }
 import json { Json }
 import storage
 import ./offer { Offer }
+import ./recording { Recording }
+import ./times { is_quicker }
 
 data BestTimes { seconds: Map<Text, F64> = Map() }
 BestTimes is Json
@@ -11,9 +14,49 @@ live saved = storage.slot("best-times", BestTimes {})
 // Spaces in a message don't change its course.
 fn key_of(offer: Offer) -> Text { "{offer.course.sign.name}/{offer.word.replace(" ", "")}" }
 
-pub fn record(offer: Offer, seconds: F64) {
+// Each run is stored apart, so that damage to it can't cost a time or another run.
+fn run_key_of(offer: Offer) -> Text { "best-run/{key_of(offer)}" }
+
+pub fn record(offer: Offer, seconds: F64, recording: Recording?) {
   key = key_of(offer)
-  @saved.change(times => times.seconds[key] = min(seconds, times.seconds.get(key) else seconds))
+  if not @saved.change(times => times.improve(key, seconds)) { return }
+
+  // If this fails, an older run may stay, but `best_run` refuses it.
+  _ = Storage.set(
+    :local,
+    run_key_of(offer),
+    recording.map(run => json.encode(run.game.tape.text())),
+  )
+}
+
+// Says whether the time is a new best.
+fn BestTimes.improve(edit self, key: Str, seconds: F64) -> Bool {
+  if @seconds.get(key) is some(best) and not is_quicker(seconds, best) { return false }
+  @seconds[key] = seconds
+  true
+}
+
+fn best_run(stored: Str, offer: Frozen<Offer>, best: F64?) -> Recording? {
+  claim if result is some(run) {
+    identical(run.game.offer, offer) and run.game.seconds == best
+  }
+
+  run = try Recording.read(stored, offer)
+  if run.game.seconds == best { run } else { none }
+}
+
+pub view RaceYourBest(offer: Frozen<Offer>, on.race: Recording) {
+  // A slot reads its key only once, so each course needs a button of its own.
+  <RaceButton key={key_of(offer.value)} offer={offer} on.race={on.race(value)}/>
+}
+
+view RaceButton(offer: Frozen<Offer>, on.race: Recording) {
+  live stored = storage.slot<Text>(run_key_of(offer.value), "")
+  live run = best_run(@stored.value, offer, @saved.value.seconds.get(key_of(offer.value)))
+
+  if @run is some(run) {
+    <button type="button" on.click={on.race(run)}><Icon name={icons.flag}/>"Race your best"</button>
+  }
 }
 
 pub view BestTime(offer: Offer) {

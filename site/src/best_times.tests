@@ -1,5 +1,8 @@
 import test_tabs { BrowserTab, css, wait }
-import ./helpers { jump_past, start_game, status }
+import ./helpers {
+  copied_query, jump_past, mam_query, mam_run, open_link, open_motel, play_tape, position_of,
+  start_game, status,
+}
 import ./sign { Sign }
 
 with test_tabs
@@ -56,4 +59,100 @@ test "two offers share a best time just when they share a course" {
   expect key_for("Mam", "am") == key_for("mam", "a m")
   expect key_for("Mam", "am") != key_for("Ham", "am")
   expect key_for("Mam", "am") != key_for("M am", "am")
+}
+
+// Opens the menu at "a" on "Mam", in a browser that has a best time for it.
+fn open_with_best(seconds: F64) -> BrowserTab {
+  tab = open_motel("Mam")
+  tab.type("Your own message", "a")
+  tab.store(:local, "best-times", `{"seconds":{"mam/a":` + "{seconds}}}")
+  tab.reload()
+  tab
+}
+
+test "the best run is raced, while the last sign sends the latest" {
+  set_time_limit(240s)
+  tab = start_game("Mam", "a")
+  play_tape(tab, mam_run(510))
+  tab.press("r")
+  play_tape(tab, mam_run(630))
+  tab.reload()
+  tab.click("Your last sign")
+  expect copied_query(tab) == mam_query(630)
+  tab.click("Back to the menu")
+
+  tab.click("Race your best")
+  expect tab.texts(css("#rival")) == ["Your best"]
+  for _ in 0..2 {
+    play_tape(tab, mam_run(240))
+    expect status(tab).ends_with("You beat your best by 4.5 seconds. Your best is 4.0 seconds.")
+    tab.press("r")
+  }
+}
+
+test "an old best time has no run until it's beaten" {
+  set_time_limit(120s)
+  tab = open_with_best(6.0)
+  for (ticks, best, has_run) in [(510, "6.0", false), (360, "6.0", false), (300, "5.0", true)] {
+    tab.click("Light the spark")
+    play_tape(tab, mam_run(ticks))
+    tab.press("escape")
+    expect status(tab).ends_with("Your best is {best} seconds.")
+    expect tab.is_visible("Race your best") == has_run
+  }
+
+  for message in ["am", "a"] {
+    tab.type("Your own message", message)
+    expect tab.is_visible("Race your best") == (message == "a")
+  }
+}
+
+test "a win of over five minutes sets its time and its sign, but its run isn't kept" {
+  set_time_limit(480s)
+  tab = start_game("Mam", "a")
+  play_tape(tab, "l1b8999")
+  tab.click("Slow motion")
+  play_tape(tab, "s376r30R76R66R53")
+  expect status(tab).ends_with("Your best is 310.0 seconds.")
+  expect copied_query(tab) == "name=mam&lit=010&says=a"
+    and tab.screen().contains("only the picture")
+
+  tab.reload()
+  expect status(tab).ends_with("310.0 seconds.") and not tab.is_visible("Race your best")
+  tab.click("Your last sign")
+  expect copied_query(tab) == "name=mam&lit=010&says=a"
+    and tab.screen().contains("only the picture")
+}
+
+fn seconds_of(run: Str) -> F64 {
+  Recording.read(run, Frozen.of(Offer.find(Sign("Mam"), "a")))?.game.seconds else panic("no win")
+}
+
+test "a new best that won't fit in a link removes the older run" {
+  set_time_limit(240s)
+  tab = open_with_best(seconds_of(mam_run(3600)))
+  tab.store(:local, "best-run/mam/a", "\"{mam_run(3600)}\"")
+  expect tab.is_visible("Race your best")
+  tab.click("Light the spark")
+  for _ in 0..500 {
+    tab.key_down("left")
+    wait(20ms)
+    tab.key_up("left")
+    wait(20ms)
+  }
+
+  time = win(tab, 0s)
+  tab.press("escape")
+  expect status(tab).ends_with("Your best is {time} seconds.")
+    and not tab.is_visible("Race your best")
+  expect tab.stored(:local, "best-run/mam/a") is none
+}
+
+test "a stored run that's damaged, or has another time, costs only that run" {
+  tab = open_with_best(seconds_of(mam_run(510)))
+  tab.store(:local, "best-run/mam/a", "\"{mam_run(510)}\"")
+  expect tab.is_visible("Race your best")
+  tab.store(:local, "best-run/mam/a", each<Text>("\"{mam_run(511)}\"", `"l1s284r30"`, `"l1`, "7"))
+  tab.reload()
+  expect status(tab).ends_with("Your best is 8.5 seconds.") and not tab.is_visible("Race your best")
 }

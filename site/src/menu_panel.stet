@@ -1,7 +1,7 @@
 // The controls for naming the motel and choosing a word.
 import icons { Icon }
 import unicode
-import ./best_times { BestTime }
+import ./best_times { BestTime, RaceYourBest }
 import ./last_sign
 import ./menu
 import ./offer { Offer, Refusal }
@@ -40,6 +40,9 @@ pub view MenuPanel() {
     <div class="actions">
       if last_sign.is_kept {
         <button type="button" on.click={last_sign.put_up()}>"Your last sign"</button>
+      }
+      if menu.chosen is some(offer) {
+        <RaceYourBest offer={offer} on.race={play.race(:best, value)}/>
       }
       <button type="button" disabled={menu.chosen is none} on.click={start(:page)}>
         <Icon name={icons.play}/>

@@ -127,8 +127,9 @@ fn tick() {
   @game = playing
   sounds.follow(before, playing.run.spark)
   if @driver == :player and playing.outcome() == :won {
-    best_times.record(playing.offer.value, playing.seconds)
-    last_sign.keep(Link.of_win(playing))
+    link = Link.of_win(playing)
+    best_times.record(playing.offer.value, playing.seconds, link.recording)
+    last_sign.keep(link)
   }
 
   if @is_watching and not @is_running { leave() }
