@@ -87,6 +87,9 @@ h1 {
 
 .toasts { --toasts-inset: 4rem 1rem auto auto; overflow-wrap: anywhere; }
 
+/* If a link can't be copied it's shown, and it may be longer than a phone's screen. */
+.toast { max-height: 50dvh; overflow-y: auto; align-items: safe center; }
+
 /* Choosing a word */
 .menu-panel {
   display: grid;
@@ -148,6 +151,21 @@ h1 {
   /* The advice keeps a thumb on the pad well away from "Start over". */
   .advice { order: 1; min-height: 2lh; }
   .pad { order: 2; }
+}
+
+/* On an upright phone, the whole sign fits below the heading, and only its sky goes on behind it. */
+@media (width < 40rem) and (orientation: portrait) {
+  .masthead { display: grid; grid-template-columns: 1fr auto; gap: 0 1rem; align-items: center; }
+  .masthead hgroup { display: contents; }
+  .masthead p { grid-area: 2 / 1 / 3 / 3; font-size: 0.85rem; line-height: 1.3; }
+  main:not(.running) .masthead { position: static; margin: 1rem 1rem 0 1.25rem; }
+  main:not(.running) #stage { min-height: 4rem; clip-path: inset(-10rem 0 0); }
+  main:not(.running) .scene { overflow: visible; }
+  .menu-panel { row-gap: 0.6rem; }
+
+  @media (height < 44rem) {
+    main:has(.menu-panel :is(.warning, .best)) .masthead p { display: none; }
+  }
 }
 
 /* A phone on its side keeps its height for the sign. */

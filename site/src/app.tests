@@ -1,6 +1,11 @@
 import test_tabs { BrowserTab, css, wait }
-import ./helpers { jump_past, open_motel, spark_at, start_game, status }
+import ./game { Game }
+import ./helpers { expect_to_fit_phone, jump_past, open_motel, spark_at, start_game, status }
+import ./link { Link }
+import ./offer { Offer }
 import ./point { Point }
+import ./sign { Sign }
+import ./tape { Move }
 
 with test_tabs
 
@@ -78,4 +83,43 @@ test "the widest name and message fit on every screen of a small phone" {
   expect not tab.overflows_horizontally(css("html"))
   tab.visit("/?name={"m".repeat(24)}&lit={"1".repeat(23)}0")
   expect tab.is_visible("Try this sign") and not tab.overflows_horizontally(css("html"))
+}
+
+fn won_game(name: Str, word: Str) -> Game {
+  found = Frozen.of(Offer.find(Sign(name), word))
+  var game = Game(found)
+  for input in found.route { game.advance(Move { input }) }
+  game
+}
+
+test "the fullest menu and a friend's sign fit on a phone, with the heading clear of the sign" {
+  set_time_limit(120s)
+  (name, word) = each(
+    ("Mam", "a"),
+    ("Golden Horse Motel!", "ghost"),
+    ("Planets!", "pet"),
+    ("Desert Palms Restaurant, Motel & Spa", "desert palms rant mot"),
+  )
+  game = won_game(name, word)
+  key = "{game.offer.course.sign.name}/{word.replace(" ", "")}"
+  tab = open_motel(name)
+  tab.type("Your own message", word)
+  tab.store(:local, "last-sign", "\"{game.postcard().query()}\"")
+  tab.store(:local, "best-times", "\{\"seconds\":\{\"{key}\":{game.seconds}}}")
+  tab.store(:local, "best-run/{key}", "\"{game.tape.text()}\"")
+  tab.resize(360, 640)
+  expect tab.count(css(".actions button")) == 4
+  expect_to_fit_phone(tab)
+
+  tab.visit("/?{Link.of_win(game).query()}")
+  expect tab.count(css(".actions button")) == 4
+  expect_to_fit_phone(tab)
+  tab.click("Watch the run")
+  wait(1s)
+  expect_to_fit_phone(tab)
+  tab.press("escape")
+  tab.click("Race it")
+  tab.key_down("left")
+  wait(1s)
+  expect_to_fit_phone(tab)
 }

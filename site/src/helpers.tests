@@ -135,3 +135,13 @@ fn wait_for_tick(tab: BrowserTab, tick: Int) {
 pub fn all_stored(tab: BrowserTab) -> List<Text?> {
   tab.stored_keys(:local).map(key => tab.stored(:local, key))
 }
+
+// The window has to be 360 by 640.
+pub fn expect_to_fit_phone(tab: BrowserTab) {
+  expect tab.bounding_box(css("main")).height <= 640.0 and not tab.overflows_horizontally(css("html"))
+  for box in tab.bounding_boxes(css("button")) {
+    expect box.x >= 0.0 and box.x + box.width <= 360.0 and box.y + box.height <= 640.0
+  }
+
+  expect not tab.bounding_box(css(".masthead")).overlaps(tab.bounding_box(css(".rim")))
+}

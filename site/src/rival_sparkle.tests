@@ -1,7 +1,7 @@
 import test_tabs { BrowserTab, becomes_true, css, role, wait }
 import ./helpers {
-  copied_query, jump_past, mam_query, mam_run, open_link, play_tape, position_of, spark_at,
-  stand_in_query, status, tubes,
+  copied_query, expect_to_fit_phone, jump_past, mam_query, mam_run, open_link, play_tape,
+  position_of, spark_at, stand_in_query, status, tubes,
 }
 
 with test_tabs
@@ -35,6 +35,7 @@ test "the rival waits for the first move, and each win is compared with the same
   ] {
     play_tape(tab, mam_run(ticks))
     expect comparison(tab) == expected and copied_query(tab) == mam_query(ticks)
+    expect_to_fit_phone(tab)
     tab.click("Start over")
     expect position_of(tab, "#rival") == first_bracket
   }
