@@ -36,17 +36,23 @@ pub fn Postcard.query(self) -> Text {
   query
 }
 
+// No link that the page makes has a longer one, and folding it could freeze the page.
+fn short_param(query: Str, name: Str) -> Text? {
+  value = try url.find_param(query, name)
+  if value.size <= longest_query { value } else { none }
+}
+
 pub fn Postcard.from_query(query: Str) -> Postcard? {
-  name = try url.find_param(query, "name")
+  name = try short_param(query, "name")
   if is_too_long(name) or not left_out(name).is_empty() { return none }
 
   sign = Sign(name)
-  switches = visible(try url.find_param(query, "lit"))
+  switches = visible(try short_param(query, "lit"))
   if sign.letters.is_empty() or switches.size != sign.letters.size { return none }
   if not switches.all(switch => switch is '0' | '1') { return none }
 
   lit = switches.map(switch => switch == '1')
-  Postcard(sign, lit, tidy(url.find_param(query, "says") else ""))
+  Postcard(sign, lit, tidy(short_param(query, "says") else ""))
 }
 
 // On a postcard, every survivor is drawn as a needed letter.

@@ -36,3 +36,11 @@ test "characters that can't be seen don't damage a link" {
   card = Postcard.from_query("name=sun%C2%ADset&lit=111%E2%80%8B001&says=sun+t%EF%B8%8F")
   expect card?.sign.name == "sunset" and card?.message == "sun t"
 }
+
+test "a huge name is refused at once, and a huge message is ignored" {
+  // Listing this many different characters as left out took 14 seconds.
+  strange = List.filled_by(40000, i => "{Char(0x20000 + i)}").join("")
+  expect Postcard.from_query("name=a{strange}&lit=1") is none
+  expect Postcard.from_query("name=a{"+".repeat(2000)}&lit=1") is none
+  expect Postcard.from_query("name=ham&lit=011&says=a{"+".repeat(2000)}m")?.message == "am"
+}
