@@ -3,6 +3,7 @@ import site
 import widgets/toasts
 import ./best_times
 import ./camera
+import ./controls
 import ./course { Course }
 import ./game { Game }
 import ./keys
@@ -20,11 +21,12 @@ import ./sharing
 import ./sparkle { AimLine, Sparkle }
 
 // Whichever handler or task gets there, a best time is only ever the time of a game that was won.
-claim before best_times.record(for_offer, seconds, _) {
+claim before best_times.record(for_offer, seconds, recording) {
   any Game.outcome(judged) returned verdict {
     verdict == :won
       and identical(judged.offer.value, for_offer)
       and identical(judged.seconds, seconds)
+      and if recording is some(run) { identical(run.game, judged) }
   }
 }
 
@@ -35,8 +37,13 @@ claim before last_sign.keep(link) {
       and identical(link.card.sign, judged.offer.course.sign)
       and link.card.lit == judged.run.lit
       and link.card.message == judged.offer.word
+      and if link.recording is some(run) { identical(run.game, judged) }
   }
 }
+
+// Neither is kept in a tick whose move didn't come from the player's own controls.
+claim before best_times.record(_, _, _) { controls.take_input called }
+claim before last_sign.keep(_) { controls.take_input called }
 
 const config = site.Config { base: "./" }
 

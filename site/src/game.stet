@@ -6,6 +6,7 @@ import ./run { Run, replay }
 import ./spark { Input }
 import ./spelling { letters_of, survivors }
 import ./tape { Move, Tape, seconds_per_tick }
+import ./course { Course }
 
 const trail_ticks = 18
 
@@ -30,16 +31,25 @@ pub type Game {
   pub readonly tape: Tape = Tape(),
 }
   claim @run.lit.size == @offer.course.sign.letters.size
-  // Whatever is done to a game, it keeps its offer, and its run takes one step at most.
+  // Its clock shows the time that the moves on its tape took.
+  claim identical(@seconds, seconds_taken(@tape.contents()))
+  // Whatever is done to a game, it keeps its offer, and takes one step at most, which is taped.
   claim every method {
     identical(@offer, old @offer)
-      and (identical(@run, old @run)
-        or any input: Input { identical(@run, (old @run).stepped(input, @offer.course)) })
+      and ((identical(@run, old @run) and identical(@tape, old @tape)) or any move: Move {
+        identical(@run, (old @run).stepped(move.input, @offer.course))
+          and @tape.contents() == old @tape.contents() + [move]
+      })
   }
+
+spec fn seconds_taken(moves: [Move]) -> F64 {
+  last = moves.last() else return 0.0
+  seconds_taken(moves[..moves.size - 1]) + if last.is_slow { 2.0 / 60.0 } else { 1.0 / 60.0 }
+}
 
 pub fn Game.new(offer: Frozen<Offer>) -> Game {
   claim identical(result.offer, offer) and identical(result.run, Run(offer.course))
-  claim result.ticks == 0 and result.seconds == 0.0
+  claim result.ticks == 0 and result.seconds == 0.0 and result.tape.contents().is_empty()
 
   run = Run(offer.course)
   Game { offer, trail: List.filled(trail_ticks, run.spark.position(offer.course)), run }
@@ -54,6 +64,7 @@ pub fn Game.advance(edit self, move: Move) {
   } else {
     identical(@run, (old @run).stepped(move.input, @offer.course))
       and @ticks == old @ticks + 1
+      and @tape.contents() == old @tape.contents() + [move]
       and identical(@seconds, old @seconds + seconds_per_tick(move.is_slow))
   }
 
@@ -62,6 +73,7 @@ pub fn Game.advance(edit self, move: Move) {
   @ticks += 1
   @seconds += seconds_per_tick(move.is_slow)
   @tape.add(move)
+  prove @tape.contents()[..@tape.contents().size - 1] == old @tape.contents()
   @trail.insert(0, @run.spark.position(@offer.course))
   @trail.truncate(trail_ticks)
 }

@@ -138,7 +138,8 @@ pub fn all_stored(tab: BrowserTab) -> List<Text?> {
 
 // The window has to be 360 by 640.
 pub fn expect_to_fit_phone(tab: BrowserTab) {
-  expect tab.bounding_box(css("main")).height <= 640.0 and not tab.overflows_horizontally(css("html"))
+  expect tab.bounding_box(css("main")).height <= 640.0
+    and not tab.overflows_horizontally(css("html"))
   for box in tab.bounding_boxes(css("button")) {
     expect box.x >= 0.0 and box.x + box.width <= 360.0 and box.y + box.height <= 640.0
   }

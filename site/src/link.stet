@@ -19,6 +19,7 @@ pub type Link {
       and run.game.run.lit == @card.lit
       and not @is_run_lost
   }
+  claim @recording is none or query_of(@card, @recording).size <= 2000
 
 pub fn Link.picture(take card: Postcard) -> Link { Link { card } }
 
@@ -42,6 +43,11 @@ fn query_of(card: Postcard, recording: Recording?) -> Text {
 }
 
 fn carrying(card: Postcard, recording: Recording?) -> Link {
+  proved require if recording is some(run) {
+    run.game.offer.course.sign.characters() == card.sign.characters()
+      and run.game.offer.word == card.message
+  }
+
   is_kept = recording?.game.run.lit == card.lit and query_of(card, recording).size <= longest_query
   if is_kept { Link { card, recording } } else { Link { card, is_run_lost: true } }
 }

@@ -116,7 +116,8 @@ task run_ticks {
 
 fn tick() {
   var playing = @game else return
-  input = match @driver {
+  driven_by = @driver
+  input = match driven_by {
     :player => controls.take_input()
     :page => playing.next_in_route() else panic("a route lasts until the star")
     :friend(moves) => moves[playing.ticks].input
@@ -126,7 +127,7 @@ fn tick() {
   playing.advance(Move { input, is_slow: @is_slow })
   @game = playing
   sounds.follow(before, playing.run.spark)
-  if @driver == :player and playing.outcome() == :won {
+  if driven_by == :player and playing.outcome() == :won {
     link = Link.of_win(playing)
     best_times.record(playing.offer.value, playing.seconds, link.recording)
     last_sign.keep(link)

@@ -8,11 +8,16 @@ pub type Recording { pub readonly game: Game }
   claim @game.tape.beats() <= 5 * 60 * 60
 
 pub fn Recording.of(game: Game) -> Recording? {
+  claim (result is not none) == (game.outcome() == :won and game.tape.beats() <= 5 * 60 * 60)
+  claim if result is some(kept) { identical(kept.game, game) }
+
   if game.outcome() == :won and game.tape.beats() <= most_beats { Recording { game } } else { none }
 }
 
 // The text has no time in it, and isn't trusted. Its moves are played by the game's own rules.
 pub fn Recording.read(text: [u8], offer: Frozen<Offer>) -> Recording? {
+  claim if result is some(kept) { identical(kept.game.offer, offer) }
+
   moves = (try Tape.read(text)).moves()
   var game = Game(offer)
   for move in moves { game.advance(move) }

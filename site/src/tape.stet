@@ -32,6 +32,12 @@ pub type Tape { stretches: List<Stretch> }
 pub fn Tape.new() -> Tape { Tape { stretches: [] } }
 
 pub fn Tape.add(edit self, move: Move) {
+  claim @contents() == old @contents() + [move]
+
+  // Only a jump, another arrow or the slow-motion switch makes a tape longer, and by one stretch.
+  spec is_change = (old @contents()).last()?.held() != move
+  claim @stretches.size == old @stretches.size + if is_change { 1 } else { 0 }
+
   if @stretches.last()?.first.held() == move {
     @stretches[@stretches.size - 1].later_ticks += 1
   } else {
@@ -39,7 +45,18 @@ pub fn Tape.add(edit self, move: Move) {
   }
 }
 
-pub fn Tape.moves(self) -> List<Move> { @stretches.flat_map(stretch => stretch.moves()) }
+pub fn Tape.moves(self) -> List<Move> {
+  claim result == @contents()
+
+  @stretches.flat_map(stretch => stretch.moves())
+}
+
+// This is `moves` in a form that a claim can use, since it can't run out of memory.
+pub spec fn Tape.contents(self) -> [Move] {
+  @stretches.flat_map(
+    stretch => [stretch.first] + range_list(0, stretch.later_ticks).map(_ => stretch.first.held())
+  )
+}
 
 pub fn Tape.beats(self) -> Int { @stretches.sum(stretch => stretch.beats()) }
 
@@ -74,8 +91,13 @@ fn Move.from_letter(letter: u8) -> Move? {
 
 // Each stretch is a letter and its ticks, so "r30R77" runs on for 30, and then jumps and steers on.
 pub fn Tape.text(self) -> Text {
+  // So five minutes with 400 changes take under 1,400 characters.
+  claim 100 * result.size <= 300 * @stretches.size + @beats()
+
   var text = ""
-  for stretch in @stretches {
+  for done, stretch in @stretches {
+    invariant 100 * text.size <= 300 * done + @stretches[..done].sum(earlier => earlier.beats())
+
     text.add("{Char(stretch.first.letter())}{1 + stretch.later_ticks}")
   }
 
