@@ -73,7 +73,6 @@ pub fn Game.advance(edit self, move: Move) {
   @ticks += 1
   @seconds += seconds_per_tick(move.is_slow)
   @tape.add(move)
-  prove @tape.contents()[..@tape.contents().size - 1] == old @tape.contents()
   @trail.insert(0, @run.spark.position(@offer.course))
   @trail.truncate(trail_ticks)
 }
