@@ -1,3 +1,5 @@
+import ./course { Foothold, bracket }
+import ./point { Point }
 import ./sign { Sign }
 import ./spark { Steer }
 
@@ -31,4 +33,43 @@ test "however the keys are mashed, every jump comes down" (presses: List<(Input,
   var inputs = onto_first_letter()
   for (input, ticks) in presses { inputs += [input] + hold(input.steer, ticks) }
   expect replay(course, inputs + hold(:still, 180)).spark is not :flying(_)
+}
+
+const go_back = Input { goes_back: true }
+
+fn is_at_rest_at_start(run: Run, foothold: Foothold) -> Bool {
+  run.spark is :riding(ride)
+    and ride.foothold == foothold
+    and ride.along == 0.0
+    and ride.speed == 0.0
+}
+
+test "going back along a tube burns nothing, whatever else is pressed" (steer: Steer, jumps: Bool) {
+  course = Course(Sign("mot"), [])
+  var run = replay(course, onto_first_letter())
+  while run.spark.letter() == 0 { run.step(Input { steer: :forward }, course) }
+  for input in hold(:forward, 20) + [Input { steer, jumps, goes_back: true }] {
+    run.step(input, course)
+  }
+
+  expect is_at_rest_at_start(run, :letter(1)) and run.lit == [false, true, true]
+}
+
+test "in the air, the spark goes back to the bracket that it jumped from" {
+  var course = Course(Sign("mmm"), [0, 1, 2])
+  course.brackets.push(bracket(Point { x: 0.0, y: -150.0 }, 120.0))
+  jump = [Input { jumps: true }] + hold(:forward, 20)
+  expect is_at_rest_at_start(replay(course, hold(:forward, 30) + jump + [go_back]), :bracket(0))
+
+  onto_second = hold(:forward, 30) + jump + hold(:forward, 15) + hold(:still, 60)
+  run = replay(course, onto_second + jump + [go_back])
+  expect is_at_rest_at_start(run, :bracket(1)) and run.lit == [true, true, true]
+}
+
+test "after a jump from a tube, going back changes nothing, since that letter is dark" {
+  course = Course(Sign("m"), [])
+  jump = onto_first_letter() + [Input { jumps: true }]
+  ticks = each(1, 20, 120)
+  run = replay(course, jump + List.filled(ticks, go_back))
+  expect run == replay(course, jump + hold(:still, ticks)) and run.lit == [false]
 }

@@ -35,7 +35,7 @@ pub table Steer | direction: Int {
   forward       | 1
 }
 
-pub data Input { steer: Steer = :still, jumps: Bool = false }
+pub data Input { steer: Steer = :still, jumps: Bool = false, goes_back: Bool = false }
 
 pub type Ride {
   pub readonly foothold: Foothold,
@@ -44,7 +44,12 @@ pub type Ride {
 }
   claim @speed.abs() <= top_speed
 
-pub type Flight { pub readonly position: Point, pub readonly velocity: Point = Point {} }
+// A jump from a tube has no bracket to go back to.
+pub type Flight {
+  pub readonly position: Point,
+  pub readonly velocity: Point = Point {},
+  pub readonly from_bracket: Int? = none,
+}
   claim @velocity.x.abs() <= top_speed and @velocity.y.abs() <= fastest_fall
 
 pub type Spark = riding(Ride) | flying(Flight) | fallen(Point) | home
@@ -64,6 +69,17 @@ pub fn Spark.position(self, course: Course) -> Point {
     :flying(flight) => flight.position
     :fallen(position) => position
     :home => course.star()
+  }
+}
+
+// Returns the rail to whose start this input takes the spark back, if it does. A tube that the
+// spark has jumped from is dark, and can't support it again.
+pub fn Spark.way_back(self, input: Input) -> Foothold? {
+  if not input.goes_back { return none }
+  match self {
+    :riding(ride) => ride.foothold
+    :flying(flight) => :bracket(try flight.from_bracket)
+    :fallen(_) | :home => none
   }
 }
 
@@ -91,9 +107,13 @@ pub fn Spark.next(self, input: Input, course: Course, lit: [Bool]) -> Spark {
     }
   }
 
-  // Nothing bounces the spark or holds it up, and a flight only ends on what it has come to.
-  claim if self is :flying(was) { may_become(was.next(input.steer, course), result, course) }
+  // Unless it goes back to its bracket, nothing bounces the spark or holds it up, and a flight only
+  // ends on what it has come to.
+  claim if self is :flying(was) and not (input.goes_back and was.from_bracket is not none) {
+    may_become(was.next(input.steer, course), result, course)
+  }
 
+  if @way_back(input) is some(foothold) { return :riding(Ride { foothold }) }
   match self {
     :riding(ride) if input.jumps => :flying(ride.jump(course))
     :riding(ride) => :riding(ride.next(input.steer, course, lit))
@@ -129,6 +149,7 @@ fn Ride.jump(self, course: Course) -> Flight {
   Flight {
     position: course.rail(@foothold).at(@along),
     velocity: Point { x: @speed * carried_speed, y: -lift },
+    from_bracket: if @foothold is :bracket(place) { place } else { none },
   }
 }
 
@@ -176,7 +197,11 @@ fn Flight.next(self, steer: Steer, course: Course) -> Flight {
   }
 
   moved = @position + velocity * tick
-  Flight { position: Point { ..moved, x: moved.x.clamp(left_edge, course.star().x) }, velocity }
+  Flight {
+    ..self,
+    position: Point { ..moved, x: moved.x.clamp(left_edge, course.star().x) },
+    velocity,
+  }
 }
 
 // Steering keeps the speed of a run-up, but can't add much of its own.

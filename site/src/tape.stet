@@ -16,7 +16,8 @@ pub fn seconds_per_tick(is_slow: Bool) -> F64 {
 // A run of over five minutes isn't kept.
 pub const most_beats = 5 * 60 * ticks_per_second
 
-// A stretch goes on as it began, but doesn't jump again. So a press or a release adds one at most.
+// A stretch goes on as it began, but doesn't jump or go back again. So a press or a release adds
+// one at most.
 data Stretch { first: Move, later_ticks: Size = 0 }
 
 fn Move.held(self) -> Move {
@@ -34,7 +35,7 @@ pub fn Tape.new() -> Tape { Tape { stretches: [] } }
 pub fn Tape.add(edit self, move: Move) {
   claim @contents() == old @contents() + [move]
 
-  // Only a jump, another arrow or the slow-motion switch makes a tape longer, and by one stretch.
+  // Only a jump, going back, another arrow or the slow-motion switch adds a stretch, and just one.
   spec is_change = (old @contents()).last()?.held() != move
   claim @stretches.size == old @stretches.size + if is_change { 1 } else { 0 }
 
@@ -61,28 +62,44 @@ pub spec fn Tape.contents(self) -> [Move] {
 pub fn Tape.beats(self) -> Int { @stretches.sum(stretch => stretch.beats()) }
 
 // Links that were sent and runs that were stored depend on these.
-table letter_for(steer: Steer, jumps: Bool, is_slow: Bool) -> u8 {
-  :back    | false | false => 'l'
-  :still   | false | false => 's'
-  :forward | false | false => 'r'
-  :back    | true  | false => 'L'
-  :still   | true  | false => 'S'
-  :forward | true  | false => 'R'
-  :back    | false | true  => 'a'
-  :still   | false | true  => 'b'
-  :forward | false | true  => 'c'
-  :back    | true  | true  => 'A'
-  :still   | true  | true  => 'B'
-  :forward | true  | true  => 'C'
+table letter_for(steer: Steer, jumps: Bool, is_slow: Bool, goes_back: Bool) -> u8 {
+  :back    | false | false | false => 'l'
+  :still   | false | false | false => 's'
+  :forward | false | false | false => 'r'
+  :back    | true  | false | false => 'L'
+  :still   | true  | false | false => 'S'
+  :forward | true  | false | false => 'R'
+  :back    | false | true  | false => 'a'
+  :still   | false | true  | false => 'b'
+  :forward | false | true  | false => 'c'
+  :back    | true  | true  | false => 'A'
+  :still   | true  | true  | false => 'B'
+  :forward | true  | true  | false => 'C'
+  :back    | false | false | true  => 'd'
+  :still   | false | false | true  => 'e'
+  :forward | false | false | true  => 'f'
+  :back    | true  | false | true  => 'D'
+  :still   | true  | false | true  => 'E'
+  :forward | true  | false | true  => 'F'
+  :back    | false | true  | true  => 'g'
+  :still   | false | true  | true  => 'h'
+  :forward | false | true  | true  => 'i'
+  :back    | true  | true  | true  => 'G'
+  :still   | true  | true  | true  => 'H'
+  :forward | true  | true  | true  => 'I'
 }
 
-fn Move.letter(self) -> u8 { letter_for(@input.steer, @input.jumps, @is_slow) }
+fn Move.letter(self) -> u8 {
+  letter_for(@input.steer, @input.jumps, @is_slow, @input.goes_back)
+}
 
 fn Move.from_letter(letter: u8) -> Move? {
   for steer in Steer.all {
     for (jumps, is_slow) in [(false, false), (true, false), (false, true), (true, true)] {
-      move = Move { input: Input { steer, jumps }, is_slow }
-      if move.letter() == letter { return move }
+      for goes_back in [false, true] {
+        move = Move { input: Input { steer, jumps, goes_back }, is_slow }
+        if move.letter() == letter { return move }
+      }
     }
   }
 

@@ -12,6 +12,21 @@ test "a tape's text has a letter and a count for each stretch" {
   expect tape.text() == "r30R1R2b4" and tape.beats() == 41
 }
 
+test "going back takes one stretch, in which the arrow stays held" {
+  run_on = Move { input: Input { steer: :forward } }
+  go_back = Move { input: Input { steer: :forward, goes_back: true } }
+  expect tape_of([run_on, go_back, go_back] + List.filled(20, run_on)).text() == "r1f1f21"
+}
+
+test "the letters of tapes from before going back mean what they did" {
+  (letters, jumps, is_slow) =
+    each(("lsr", false, false), ("LSR", true, false), ("abc", false, true), ("ABC", true, true))
+  for i, steer in [Steer.back, Steer.still, Steer.forward] {
+    expect Tape.read("{Char(letters[i])}2")?.moves()
+      == [Move { input: Input { steer, jumps }, is_slow }, Move { input: Input { steer }, is_slow }]
+  }
+}
+
 test "any moves come back from a tape's text" (holds: List<(Move, u8)>) {
   moves = holds.flat_map(((move, ticks)) => List.filled(ticks % 16, move))
   expect Tape.read(tape_of(moves).text())?.moves() == moves
