@@ -59,22 +59,41 @@ pub fn Game.new(offer: Frozen<Offer>) -> Game {
 pub fn Game.advance(edit self, move: Move) {
   // Nothing happens before the first move or after the end. In between, no input is skipped.
   spec is_waiting = old @ticks == 0 and move.input.steer == :still and not move.input.jumps
+  spec first_input = Input { steer: move.input.steer, jumps: move.input.jumps }
+  spec counted = if old @ticks == 0 {
+    Move { input: first_input, is_slow: move.is_slow }
+  } else {
+    move
+  }
+
   claim if is_waiting or old @run.is_over() {
     identical(self, old self)
   } else {
-    identical(@run, (old @run).stepped(move.input, @offer.course))
+    identical(@run, (old @run).stepped(counted.input, @offer.course))
       and @ticks == old @ticks + 1
-      and @tape.contents() == old @tape.contents() + [move]
+      and @tape.contents() == old @tape.contents() + [counted]
       and identical(@seconds, old @seconds + seconds_per_tick(move.is_slow))
   }
 
-  if @run.is_over() or (@ticks == 0 and move.input == Input {}) { return }
-  @run.step(move.input, @offer.course)
+  // Until the first move has been made, there's no going back.
+  input = if @ticks == 0 { Input { ..move.input, goes_back: false } } else { move.input }
+  if @run.is_over() or (@ticks == 0 and input == Input {}) { return }
+
+  goes_back = @goes_back(input)
+  @run.step(input, @offer.course)
   @ticks += 1
   @seconds += seconds_per_tick(move.is_slow)
-  @tape.add(move)
+  @tape.add(Move { ..move, input })
   @trail.insert(0, @run.spark.position(@offer.course))
   @trail.truncate(trail_ticks)
+
+  // The spark doesn't pass through anything on its way back, so it leaves no streak.
+  if goes_back { @trail.fill(@run.spark.position(@offer.course)) }
+}
+
+// Says whether this input would take the spark back, if it came next.
+pub fn Game.goes_back(self, input: Input) -> Bool {
+  @ticks > 0 and @run.spark.way_back(input) is not none
 }
 
 // Returns the input that the page plays next, when it's showing the way.

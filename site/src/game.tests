@@ -21,6 +21,31 @@ test "the clock and the tape run from the first move until the star" {
   expect game.seconds == seconds
 }
 
+const go_back = Input { goes_back: true }
+
+test "going back does nothing before the first move, or along with it" (input: Input) {
+  offer = offer_of("inn", "in")
+  expect played(offer, [go_back, Input { ..input, goes_back: true }])
+    == played(offer, [Input { ..input, goes_back: false }])
+}
+
+test "going back takes a tick on the clock, and leaves no trail" {
+  (is_slow, time) = each((false, "0.850"), (true, "1.700"))
+  run_on = Input { steer: :forward }
+  inputs = List.filled(30, run_on) + [Input { jumps: each(false, true) }] + List.filled(19, run_on)
+  game = played(offer_of("Mam", "a"), inputs + [go_back], is_slow: is_slow)
+  expect game.seconds.to_fixed(3) == time
+  expect game.trail == List.filled(trail_ticks, Point { x: -290.0, y: -110.0 })
+}
+
+test "a spark that can't go back keeps its trail" {
+  offer = offer_of("Mam", "a")
+  inputs = offer.route[..120]
+  game = played(offer, inputs + [go_back])
+  expect game.run.spark is :flying(_) and game.run.lit == [false, true, true]
+  expect game.trail == played(offer, inputs + [Input {}]).trail
+}
+
 // Its claim only covers the calls that return.
 expect route_wins(offer_of("Golden Horse Motel", "go home"), true)
 

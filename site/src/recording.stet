@@ -22,6 +22,6 @@ pub fn Recording.read(text: [u8], offer: Frozen<Offer>) -> Recording? {
   var game = Game(offer)
   for move in moves { game.advance(move) }
 
-  // A game ignores a pause before its first move, and anything after its end.
-  if game.ticks == moves.size { Recording.of(game) } else { none }
+  // A game ignores a pause or going back before its first move, and anything after its end.
+  if game.tape.moves() == moves { Recording.of(game) } else { none }
 }

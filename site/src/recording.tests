@@ -1,5 +1,6 @@
 import ./helpers { mam_run }
 import ./sign { Sign }
+import ./spark { Input }
 import ./tape { Move }
 
 fn offer_of(name: Str, word: Str) -> Frozen<Offer> { Frozen.of(Offer.find(Sign(name), word)) }
@@ -28,6 +29,28 @@ test "a run that's cut short anywhere is refused" {
 test "a run is refused if it waits before its first move, or goes on after the star" {
   text = each("s1{mam_run(510)}", "{mam_run(510)}s1", "s18000")
   expect Recording.read(text, offer_of("Mam", "a")) is none
+}
+
+test "a run is refused if it goes back before its first move" {
+  text = each("e1{mam_run(510)}", mam_run(510).replace("l1", "d1"))
+  expect Recording.read(text, offer_of("Mam", "a")) is none
+}
+
+test "a win reads back as the very same game, whatever came before going back" (
+  holds: List<(Move, u8)>,
+) {
+  offer = offer_of("Mam", "a")
+  var game = Game(offer)
+  game.advance(Move { input: Input { steer: :forward } })
+  for (move, ticks) in holds {
+    // Going back within a third of a second comes before the spark can land on a letter.
+    for _ in 0..ticks % 20 { game.advance(move) }
+    game.advance(Move { input: Input { steer: move.input.steer, goes_back: true } })
+  }
+
+  game.advance(Move { input: Input { goes_back: true } })
+  for move in Tape.read("r31R76R66R53")?.moves() else panic("it wasn't read") { game.advance(move) }
+  expect game.outcome() == :won and Recording.read(game.tape.text(), offer)?.game == game
 }
 
 test "a run that reaches the star with another word is refused" {
