@@ -6,6 +6,7 @@ data Hold { source: Text, steer: Steer }
 
 var holds = List<Hold>()
 var wants_jump = false
+var wants_back = false
 
 // If both ways are held, the later one wins.
 pub live steer: Steer = @holds.last()?.steer else :still
@@ -19,15 +20,19 @@ pub fn release(source: Str) { @holds.retain(held => held.source != source) }
 
 pub fn jump() { @wants_jump = true }
 
+pub fn go_back() { @wants_back = true }
+
 pub fn take_input() -> Input {
-  input = Input { steer: @steer, jumps: @wants_jump }
+  input = Input { steer: @steer, jumps: @wants_jump, goes_back: @wants_back }
   @wants_jump = false
+  @wants_back = false
   input
 }
 
 pub fn release_all() {
   @holds = []
   @wants_jump = false
+  @wants_back = false
 }
 
 // A key that's let go in another window is never reported.

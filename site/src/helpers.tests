@@ -1,7 +1,7 @@
 import test_tabs { BrowserTab, css, open_tab, role, wait }
 import ./point { Point }
-import ./spark { Steer }
-import ./tape { Tape }
+import ./spark { Input, Steer }
+import ./tape { Move, Tape }
 
 // The sound is turned off, since it would move every test to Chromium.
 pub fn open_motel(name: Str) -> BrowserTab {
@@ -32,7 +32,16 @@ pub fn start_game(name: Str, message: Str) -> BrowserTab {
   tab
 }
 
+pub const first_brackets_left_end = Point { x: -290.0, y: -110.0 }
+
 pub fn spark_at(tab: BrowserTab) -> Point { position_of(tab, "#spark") }
+
+pub fn expect_to_rest_at(tab: BrowserTab, point: Point) {
+  for _ in 0..3 {
+    expect spark_at(tab) == point and tab.count(css("#spark.flying")) == 0
+    wait(100ms)
+  }
+}
 
 pub fn position_of(tab: BrowserTab, selector: Str) -> Point {
   transform = tab.attribute(css(selector), "transform") else panic("it has no position")
@@ -93,12 +102,13 @@ pub fn play_tape(tab: BrowserTab, text: Str) {
   start = ticks_played(tab) else panic("no game is running")
   var steer = Steer.still, is_slow = false
   for i, move in moves {
-    if move.input.steer == steer and move.is_slow == is_slow and not move.input.jumps { continue }
+    if move == Move { input: Input { steer }, is_slow } { continue }
     wait_for_tick(tab, start + i)
     if move.is_slow != is_slow { tab.click("Slow motion") }
     if key_for(steer) is some(key) { tab.key_up(key) }
     if key_for(move.input.steer) is some(key) { tab.key_down(key) }
     if move.input.jumps { tab.press("space") }
+    if move.input.goes_back { tab.press("down") }
     (steer, is_slow) = (move.input.steer, move.is_slow)
   }
 
@@ -120,7 +130,7 @@ fn ticks_played(tab: BrowserTab) -> Int? {
 }
 
 // Long frames get close cheaply, and short ones, with a tick at most in each, don't overshoot.
-fn wait_for_tick(tab: BrowserTab, tick: Int) {
+pub fn wait_for_tick(tab: BrowserTab, tick: Int) {
   long_frames = (tick - (ticks_played(tab) else return)) / 6 - 3
   if long_frames > 0 {
     tab.set_frame_rate(10)

@@ -1,4 +1,4 @@
-// The keyboard. W, A and D go by their place on it, so that they're together in any layout.
+// The keyboard. W, A, S and D go by their place on it, so that they're together in any layout.
 import ./controls
 import ./play
 
@@ -18,6 +18,7 @@ fn move_spark(event: KeyEvent) {
 
     // A jump burns a letter, so a key that's held down mustn't jump again on landing.
     "Space" | "ArrowUp" | "KeyW" => if not event.repeat { controls.jump() }
+    "ArrowDown" | "KeyS" => if not event.repeat { controls.go_back() }
     else => return
   }
 

@@ -1,5 +1,5 @@
 import test_tabs { css, wait }
-import ./helpers { jump_past, open_motel, spark_at, start_game, status, tubes }
+import ./helpers { jump_past, mam_run, open_motel, play_tape, spark_at, start_game, status, tubes }
 
 with test_tabs
 
@@ -116,6 +116,17 @@ test "the page can show the way to each word that it offers" {
     expect tubes(tab, ".lit") == word and tab.is_visible("The sign says “{word}”")
     tab.click("Change the sign")
   }
+}
+
+test "the page took as long as it says that it takes, when that's halfway between two tenths" {
+  tab = start_game("Mam", "a")
+  play_tape(tab, mam_run(240))
+  expect status(tab).contains("The page takes 3.8.")
+  tab.press("escape")
+  tab.set_frame_rate(10)
+  tab.click("Show me")
+  wait(5s)
+  expect status(tab).starts_with("The page took 3.8 seconds.")
 }
 
 test "keys don't disturb the page's run, but the player can take a turn" {

@@ -118,5 +118,5 @@ test "at the end of a bracket, a red line comes with the advice to go back" {
   tab.key_down("right")
   wait(3s)
   expect tab.attribute(css(".aim"), "data-landing") == "on_needed" and mark(tab, "cx") < 116.0
-  expect status(tab) == "You've run out of room. Go all the way back for a run-up."
+  expect status(tab) == "You've run out of room. Press ↓ to go back for a run-up."
 }
