@@ -1,6 +1,9 @@
 import test_tabs { BrowserTab, css, wait }
 import ./game { Game }
-import ./helpers { expect_to_fit_phone, jump_past, open_motel, spark_at, start_game, status }
+import ./helpers {
+  expect_to_fit_phone, first_brackets_left_end, jump_past, open_motel, play_tape, spark_at,
+  start_game, status, wait_for_tick,
+}
 import ./link { Link }
 import ./offer { Offer }
 import ./point { Point }
@@ -38,6 +41,20 @@ test "the camera keeps the spark in view, and ends on the whole sign" {
   expect (numbers_in(status(tab))[0] - F64((Clock.now() - began).ms()) / 1000.0).abs() < 0.3
   wait(1s)
   expect sees(tab, Point {}) and sees(tab, last_letter)
+}
+
+test "a spark that goes back leaves no streak, and is in view in every frame" {
+  tab = start_game("Golden Horse Motel", "ghost")
+  play_tape(tab, "r43R58")
+  expect not sees(tab, first_brackets_left_end)
+  tab.press("down")
+  wait_for_tick(tab, 102)
+  for _ in 0..30 {
+    expect spark_at(tab) == first_brackets_left_end and sees(tab, spark_at(tab))
+    trail = numbers_in(tab.attribute(css(".trail[stroke-width='3']"), "d") else "")
+    expect trail.size == 36 and trail.chunks(2).all(pair => pair == [-290.0, -110.0])
+    wait(10ms)
+  }
 }
 
 test "the spark runs on the tube as it's drawn" {

@@ -20,6 +20,12 @@ pub fn following(x: F64, zoom: F64, course: Course) -> Frame {
   whole_sign(course) * (1.0 - eased) + close_up * eased
 }
 
+// The spark can go back further than the frame reaches, so the camera cuts to where it's in view,
+// and glides the rest of the way.
+pub fn cut_toward(spark_x: F64, camera_x: F64) -> F64 {
+  camera_x.clamp(spark_x - 120.0, spark_x + 120.0)
+}
+
 pub type Side = left | right
 
 // Says which way x is, if it's out of view. The aspect is the stage's width over its height.

@@ -1,6 +1,7 @@
 // Keeps the game that's being played, and moves it and the camera on with each frame.
 import ./aim { Aim, aim }
 import ./best_times
+import ./camera
 import ./controls
 import ./game { Game }
 import ./last_sign
@@ -124,8 +125,10 @@ fn tick() {
   }
 
   before = playing.run.spark
+  goes_back = playing.goes_back(input)
   playing.advance(Move { input, is_slow: @is_slow })
   @game = playing
+  if goes_back { @camera_x = camera.cut_toward(playing.trail[0].x, @camera_x) }
   sounds.follow(before, playing.run.spark)
   if driven_by == :player and playing.outcome() == :won {
     link = Link.of_win(playing)
