@@ -133,7 +133,7 @@ h1 {
 
 .pad { grid-area: 1 / 2; display: flex; gap: 0.5rem; }
 .pad button { width: 4.5rem; height: 3rem; touch-action: none; -webkit-user-select: none; user-select: none; }
-.pad .jump { flex: 1; }
+.pad .jump { flex: 1; width: auto; }
 
 .result-panel { display: flex; flex-wrap: wrap; gap: 1rem 2rem; align-items: center; }
 .result-panel .actions { flex: 1 1 auto; }
@@ -144,8 +144,8 @@ h1 {
 @media (width < 52rem) {
   .menu-panel, .play-panel { grid-template-columns: 1fr; }
   .words, .briefing, .advice, .pad, .play-panel .actions { grid-area: auto; }
-  .pad button { width: 5rem; height: 4.5rem; }
-  .pad .jump { margin-left: 1.5rem; }
+  .pad button { width: min(4.5rem, 20vw); height: 4.5rem; }
+  .pad .go-back { width: 3.25rem; margin-left: 0.75rem; }
   .actions button { flex: 1 1 auto; }
 
   /* The advice keeps a thumb on the pad well away from "Start over". */
@@ -180,7 +180,8 @@ h1 {
   .play-panel .actions { grid-area: 1 / 2; }
   .pad { grid-area: 2 / 1 / 3 / 3; }
   .pad button { width: 6rem; height: 3.4rem; }
-  .pad .jump { flex: 0 0 12rem; margin-left: auto; }
+  .pad .go-back { width: 5rem; margin-left: auto; }
+  .pad .jump { flex: 0 1 12rem; }
 }
 
 @media (pointer: coarse), (width < 30rem) {

@@ -7,6 +7,14 @@ pub view Pad() {
   <div class="pad" role="group" aria-label="Controls" on.contextmenu={event.prevent_default()}>
     <SteerButton way={:back} label="Run back"><Icon name={icons.arrow_left}/></SteerButton>
     <SteerButton way={:forward} label="Run on"><Icon name={icons.arrow_right}/></SteerButton>
+    <button
+      class="go-back"
+      aria-label="Back for a run-up"
+      tabindex="-1"
+      on.pointerdown={controls.go_back()}
+    >
+      <Icon name={icons.arrow_down}/>
+    </button>
     <button class="jump" aria-label="Jump" tabindex="-1" on.pointerdown={controls.jump()}>
       "Jump"
       <kbd>"Space"</kbd>

@@ -1,9 +1,14 @@
-import test_tabs { BrowserTab, css, wait }
-import ./helpers { jump_past, spark_at, start_game }
+import test_tabs { BrowserTab, css, open_blank_tab, wait }
+import ./helpers {
+  expect_to_rest_at, first_brackets_left_end, jump_past, play_tape, spark_at, start_game, status,
+  wait_for_tick,
+}
+import ./point { Point }
 
 with test_tabs
 
 test "one thumb runs while the other jumps" {
+  set_time_limit(120s)
   tab = start_game("Mam", "a")
   tab.finger_down("Run on", 10.0, 10.0)
   wait(700ms)
@@ -13,7 +18,45 @@ test "one thumb runs while the other jumps" {
   expect spark_at(tab).x > 0.0 and spark_at(tab).y < -200.0
 }
 
+test "one thumb runs on while the other goes back, just once however long it stays down" {
+  set_time_limit(120s)
+  tab = start_game("Mam", "a")
+  tab.finger_down("Run on", 10.0, 10.0)
+  wait_for_tick(tab, 30)
+  tab.finger_down("Back for a run-up", 10.0, 10.0, finger: 2)
+  wait_for_tick(tab, 31)
+  expect spark_at(tab) == first_brackets_left_end
+  wait_for_tick(tab, 100)
+  expect spark_at(tab).x == -94.0
+}
+
+test "on a small phone, a tap in midair goes back to the bracket, and the run can still be won" {
+  set_time_limit(240s)
+  tab = open_blank_tab()
+  tab.add_touch_screen()
+  tab.resize(360, 640)
+  tab.visit("/")
+  tab.tap("Sound")
+  tab.type("Your own message", "ghost")
+  tab.tap("Light the spark")
+  for box in tab.bounding_boxes(css(".pad button")) {
+    expect box.width >= 44.0 and box.x >= 0.0 and box.x + box.width <= 360.0
+    expect box.height >= 44.0 and box.y + box.height <= 640.0
+  }
+
+  // This burns "olden", lands on the bracket above the h, and jumps from it.
+  play_tape(tab, "r43R60s2r290R38s6r1s1r9R20")
+  expect tab.count(css("#spark.flying")) == 1
+  tab.tap("Back for a run-up")
+  wait_for_tick(tab, 471)
+  expect_to_rest_at(tab, Point { x: 879.5, y: -238.2 })
+  expect tab.texts(css("#to-burn")) == ["6"]
+  play_tape(tab, "r22R56s6r1s5r14R48s2r1s4r5R166R32s1r1s28r50R36s16r1s2")
+  expect tab.is_visible("The sign says “ghost”") and status(tab).starts_with("You burned it out in")
+}
+
 test "a touch that's canceled stops the spark" {
+  set_time_limit(120s)
   tab = start_game("Mam", "a")
   tab.finger_down("Run on", 10.0, 10.0)
   wait(200ms)
@@ -23,6 +66,7 @@ test "a touch that's canceled stops the spark" {
 }
 
 test "a press that slides off its button still ends" {
+  set_time_limit(120s)
   tab = start_game("Mam", "a")
   tab.point_at("Run on", 10.0, 10.0)
   tab.pointer_down()
@@ -34,11 +78,22 @@ test "a press that slides off its button still ends" {
 }
 
 test "the sign and the controls fit on a phone, either way up" {
+  set_time_limit(120s)
   (width, height) = each((360, 640), (740, 360))
   tab = start_game("Golden Horse Motel", "ghost")
   tab.resize(width, height)
   expect not tab.overflows_horizontally(css("html"))
   expect tab.bounding_box(css("main")).height <= F64(height)
+}
+
+test "the pad keeps its margin, and Jump's label stays on its button" {
+  set_time_limit(120s)
+  tab = start_game("Mam", "a")
+  for width in [320, 360, 640, 1100] {
+    tab.resize(width, 640)
+    jump = tab.bounding_box("Jump")
+    expect jump.x + jump.width <= F64(width - 16) and not tab.overflows_horizontally("Jump")
+  }
 }
 
 // Stops within a tenth of a second of the spark's reaching the star.
@@ -56,7 +111,8 @@ test "no tap on the pad that comes just too late wipes the finished sign" {
   (width, height) = each((360, 640), (740, 360), (1024, 768))
   tab = start_game("Ns", "s")
   tab.resize(width, height)
-  buttons = ["Run back", "Run on", "Jump"].map(label => tab.bounding_box(label))
+  buttons =
+    ["Run back", "Run on", "Back for a run-up", "Jump"].map(label => tab.bounding_box(label))
   win_s_from_ns(tab)
   for _ in 0..2 {
     for button in buttons {
