@@ -90,6 +90,13 @@ test "the best run is raced, while the last sign sends the latest" {
   }
 }
 
+// The page stored just these for this win, before there was a key to go back.
+test "a best run from before going back can still be raced" {
+  tab = open_with_best(8.500000000000002)
+  tab.store(:local, "best-run/mam/a", `"l1s284r30R76R66R53"`)
+  expect tab.is_visible("Race your best") and status(tab).ends_with("Your best is 8.5 seconds.")
+}
+
 test "an old best time has no run until it's beaten" {
   set_time_limit(120s)
   tab = open_with_best(6.0)

@@ -59,3 +59,10 @@ test "five minutes with 400 presses and releases fit beside the longest name and
   expect game.outcome() == :won and game.postcard().query().size == 226
   expect opened(Link.of_win(game).query()).recording?.game == game
 }
+
+test "five minutes fit when nearly all of the 400 presses are of ↓" {
+  run = "l1{"e100".repeat(150)}{"e10".repeat(244)}e333r31R76R66R53"
+  game = played("Mam", "a", run)
+  expect game.tape.beats() == 18000 and Link.of_win(game).query() == "{mam}&run={run}"
+  expect opened("{mam}&run={run}").recording?.game == game
+}

@@ -1,5 +1,8 @@
 import test_tabs { BrowserTab, css, wait }
-import ./helpers { all_stored, mam_query, open_link, stand_in_query, tubes }
+import ./helpers {
+  all_stored, first_brackets_left_end, going_back_run, mam_query, open_link, spark_at,
+  stand_in_query, tubes, wait_for_tick,
+}
 
 with test_tabs
 
@@ -52,6 +55,28 @@ test "Esc or the button stops the watching, and no other key disturbs it" {
   expect tubes(tab, ".lit") == "am" and tab.count(css(".panel button")) == 1
   if each(false, true) { tab.press("escape") } else { tab.click("Back to the sign") }
   expect is_friends_sign_up(tab)
+}
+
+test "a run that went back is watched as it was played, whenever the viewer presses ↓" {
+  set_time_limit(120s)
+  tab = open_link("name=mam&lit=010&says=a&run={going_back_run}")
+  expect tab.is_visible("Your friend took 10.0 seconds.")
+  tab.click("Watch the run")
+  began = Clock.now()
+  wait_for_tick(tab, 40)
+  tab.press("down")
+  wait_for_tick(tab, 50)
+  expect tab.count(css("#spark.flying")) == 1 and spark_at(tab).x > -150.0
+  wait_for_tick(tab, 51)
+  expect spark_at(tab) == first_brackets_left_end
+
+  tab.set_frame_rate(20)
+  while not is_friends_sign_up(tab) {
+    tab.press("down")
+    wait(100ms)
+  }
+
+  expect 10s <= Clock.now() - began <= 10.2s
 }
 
 test "a stand-in's run is watched on the course that it was made on" {

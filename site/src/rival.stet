@@ -10,19 +10,28 @@ pub table Owner | label: Str {
   best          | "Your best"
 }
 
-// The path has the start, and then a point for each beat of the clock.
-pub type Rival { pub readonly owner: Owner, pub readonly recording: Recording, path: List<Point> }
+data Stride { from: Point, to: Point }
+
+// The path has a stride for each beat of the clock.
+pub type Rival { pub readonly owner: Owner, pub readonly recording: Recording, path: List<Stride> }
 
 pub fn Rival.new(owner: Owner, recording: Recording) -> Rival {
   course = recording.game.offer.course
-  var run = Run(course)
-  var path: List<Point> = [run.spark.position(course)]
+  var run = Run(course), path = List<Stride>()
   for move in recording.game.tape.moves() {
     before = run.spark.position(course)
+    goes_back = run.spark.way_back(move.input) is not none
     run.step(move.input, course)
-    now = run.spark.position(course)
-    if move.is_slow { path.push(before.toward(now, 0.5)) }
-    path.push(now)
+    to = run.spark.position(course)
+
+    // Like the player's spark, it goes back at once, and is never seen on the way.
+    from = if goes_back { to } else { before }
+    if move.is_slow {
+      halfway = from.toward(to, 0.5)
+      path.extend([Stride { from, to: halfway }, Stride { from: halfway, to }])
+    } else {
+      path.push(Stride { from, to })
+    }
   }
 
   Rival { owner, recording, path }
@@ -30,9 +39,11 @@ pub fn Rival.new(owner: Owner, recording: Recording) -> Rival {
 
 // It waits on the first bracket until the clock starts, and stays on the star once it's there.
 pub fn Rival.position(self, seconds: F64) -> Point {
-  beats = (seconds * F64(ticks_per_second)).clamp(0.0, F64(@path.size - 1))
-  passed = beats.floor().to_int_clamped(0, @path.size - 2)
-  @path[passed].toward(@path[passed + 1], beats - F64(passed))
+  beats = (seconds * F64(ticks_per_second)).clamp(0.0, F64(@path.size))
+
+  // On the beat itself it's at the end of the last stride, however the clock was rounded.
+  passed = (beats - 1e-6).floor().to_int_clamped(0, @path.size - 1)
+  @path[passed].from.toward(@path[passed].to, beats - F64(passed))
 }
 
 pub fn Rival.comparison(self, players_seconds: F64) -> Text {

@@ -1,7 +1,8 @@
 import test_tabs { BrowserTab, becomes_true, css, role, wait }
 import ./helpers {
-  copied_query, expect_to_fit_phone, jump_past, mam_query, mam_run, open_link, play_tape,
-  position_of, spark_at, stand_in_query, status, tubes,
+  copied_query, expect_to_fit_phone, first_brackets_left_end, going_back_run, jump_past, mam_query,
+  mam_run, open_link, play_tape, position_of, spark_at, stand_in_query, start_game, status, tubes,
+  wait_for_tick,
 }
 
 with test_tabs
@@ -63,6 +64,47 @@ test "a rival with slow motion reaches the star at its own time, whatever the pl
   tab.set_frame_rate(100)
   expect becomes_true(1s, () => position_of(tab, "#rival") == star)
   expect tab.texts(css("#clock")) == ["10.0"]
+}
+
+// Waits until the clock is a fifth of a second short of a tick, and then watches every frame.
+fn clock_when_rival_reaches_star(tab: BrowserTab, tick: Int) -> Text {
+  wait_for_tick(tab, tick - 12)
+  expect becomes_true(1s, () => position_of(tab, "#rival") == star)
+  tab.texts(css("#clock"))[0]
+}
+
+test "a win that went back sets the best time and the last sign, and is raced as it was played" {
+  set_time_limit(240s)
+  sent = "name=mam&lit=010&says=a&run={going_back_run}"
+  tab = start_game("Mam", "a")
+  play_tape(tab, going_back_run)
+  expect status(tab).ends_with("Your best is 10.0 seconds.") and copied_query(tab) == sent
+  tab.reload()
+  tab.click("Your last sign")
+  expect copied_query(tab) == sent
+  tab.click("Back to the menu")
+
+  for button in ["Race your best", "Race it"] {
+    if button == "Race it" { tab.visit("/?{sent}") }
+    tab.click(button)
+    tab.key_down("left")
+    wait_for_tick(tab, 50)
+    expect position_of(tab, "#rival").x > -150.0 and position_of(tab, "#rival").y < -200.0
+    wait_for_tick(tab, 52)
+    expect position_of(tab, "#rival") == first_brackets_left_end
+    expect clock_when_rival_reaches_star(tab, 600) == "10.0"
+    tab.key_up("left")
+  }
+}
+
+test "a link from before going back keeps its time, and its rival runs on while the player goes back" {
+  set_time_limit(120s)
+  tab = open_link("name=mam&lit=010&says=a&run=l1s284r30R76R66R53")
+  expect tab.is_visible("Your friend took 8.5 seconds.") and not tab.screen().contains("damaged")
+  tab.click("Race it")
+  play_tape(tab, "r60e1")
+  expect spark_at(tab) == first_brackets_left_end
+  expect clock_when_rival_reaches_star(tab, 510) == "8.5"
 }
 
 test "a lost run isn't compared, the rival sits out the page's run, and the menu ends the race" {
