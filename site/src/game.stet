@@ -75,6 +75,9 @@ pub fn Game.advance(edit self, move: Move) {
       and identical(@seconds, old @seconds + seconds_per_tick(move.is_slow))
   }
 
+  // No move, not even going back, takes time off the clock.
+  claim not (@seconds < old @seconds)
+
   // Until the first move has been made, there's no going back.
   input = if @ticks == 0 { Input { ..move.input, goes_back: false } } else { move.input }
   if @run.is_over() or (@ticks == 0 and input == Input {}) { return }

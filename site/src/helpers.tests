@@ -76,7 +76,8 @@ pub fn mam_run(ticks: Int, slow_ticks: Int = 0) -> Text {
   "l1{slow_wait}s{ticks - slow_ticks - 226}r30R76R66R53"
 }
 
-// This jumps from the first bracket, goes back at tick 51, waits, and wins "a" on "Mam" in 10 seconds.
+// This jumps from the first bracket, goes back at tick 51, waits, and wins "a" on "Mam" in 10
+// seconds.
 pub const going_back_run = "r30R20e324r31R76R66R53"
 
 // This burns the pink m and the a, and jumps over the blue m, in 4.3 seconds.

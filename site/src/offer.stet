@@ -27,6 +27,8 @@ pub type Offer {
   claim spares_only(@places, replay(@course, @route))
   // A game waits for its first move, so a route that began with a pause would never get going.
   claim @route.first() is some(input) and input != Input {}
+  // The route is all running and jumping, and never uses the key to go back.
+  claim every input in @route { not input.goes_back }
   // Wherever the route jumps, a run from the start of that rail turns the line green.
   claim shows_every_jump(@route, @course)
 
@@ -54,6 +56,7 @@ pub fn Offer.find(sign: Sign, word: Str) -> Offer {
   plan = route.plan(course) else fail Refusal.no_route
   course.brackets = plan.brackets
   if plan.inputs.first() == Input {} { fail Refusal.no_route }
+  if plan.inputs.any(input => input.goes_back) { fail Refusal.no_route }
   if not spares_only(places, replay(course, plan.inputs)) { fail Refusal.no_route }
   if not shows_every_jump(plan.inputs, course) { fail Refusal.no_route }
   proof picked_letters_survive(places, letters, sign.characters(), course.needed)

@@ -35,6 +35,9 @@ pub fn Run.step(edit self, input: Input, course: Course) {
     course.needed.get(place) == false
   }
 
+  // Going back never burns a letter, or lights one again.
+  claim if input.goes_back { @lit == old @lit }
+
   // A stray key can't spoil a finished sign.
   claim if old @is_over() { identical(self, old self) }
 

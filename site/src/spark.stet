@@ -107,6 +107,24 @@ pub fn Spark.next(self, input: Input, course: Course, lit: [Bool]) -> Spark {
     }
   }
 
+  // Going back on a rail ends at rest at its start, whatever else is pressed.
+  claim if input.goes_back and self is :riding(was) { is_at_rest_at_start(result, was.foothold) }
+
+  // A flight knows the bracket that it began on, and that's where going back in the air ends.
+  claim if result is :flying(now) {
+    match self {
+      :riding(was) => every place: Int {
+        (now.from_bracket == place) == (was.foothold == :bracket(place))
+      }
+      :flying(was) => now.from_bracket == was.from_bracket
+      :fallen(_) | :home => false
+    }
+  }
+
+  claim if input.goes_back and self is :flying(was) and was.from_bracket is some(place) {
+    is_at_rest_at_start(result, :bracket(place))
+  }
+
   // Unless it goes back to its bracket, nothing bounces the spark or holds it up, and a flight only
   // ends on what it has come to.
   claim if self is :flying(was) and not (input.goes_back and was.from_bracket is not none) {
@@ -120,6 +138,10 @@ pub fn Spark.next(self, input: Input, course: Course, lit: [Bool]) -> Spark {
     :flying(flight) => flight.next(input.steer, course).land(course, lit)
     :fallen(_) | :home => self
   }
+}
+
+spec fn is_at_rest_at_start(spark: Spark, foothold: Foothold) -> Bool {
+  spark is :riding(ride) and ride.foothold == foothold and ride.along == 0.0 and ride.speed == 0.0
 }
 
 spec fn are_neighbors(one: Foothold, other: Foothold) -> Bool {
