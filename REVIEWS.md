@@ -57,3 +57,58 @@ Two bugs were seen. Neither touches what's stored or sent.
 5. **Should a link outlast a change to the courses?** README.md says that moving a bracket or changing
    the rules can damage runs that were sent or stored. Nothing in a link says which version made it, so
    the friend would be told only that the run is damaged. This one wasn't tried.
+
+## 2027-01-08, a second look, at 95e7fbd
+
+Two small bugs were seen. Neither loses anything that's stored. The code is as the first review saw it.
+
+### What was tried
+
+- The released page in Chromium: keys after the focus has left the game, double clicks and taps, a
+  name typed by an input method, and typing on a processor slowed four times. Long messages on phones,
+  upright and on their side.
+- Going Back to a cached page after a win in a newer one, and then winning there. Rubbish under each
+  stored key. Nothing else that was stored was lost.
+- Links with tracking parameters, fragments, and each ASCII punctuation mark at the end. A folder with
+  a space, an accent and a % in its name. A saved picture and a link with & and ' in the name.
+- Green jumps from each tick of a run-up, with either arrow or none, on about 1,000 courses. Each line
+  stayed green and kept its end in flight, and none led to a loss or to a rail with no way on.
+- Some 14,000 messages of the player's own, on random names, most of them full of awkward letters. One
+  was refused for want of a route, as README.md allows: `iiid'lfld` on `lhfiiikb dj'hlfld`.
+
+### Bugs
+
+**1. A backtick or a backslash after a link's run loses the picture too.** A link that's copied out of
+a chat's code quotes can have one.
+
+- Input: open ``?name=mam&lit=010&says=a&run=r30R76R66R53` ``, or the same with `\` for the backtick.
+- Right answer: the sign that says "a", with "The run in this link is damaged." README.md says that a
+  link whose run can't be read "shows its picture, and a notice". That's what a full stop, a bracket
+  or `%60` in the same place gives.
+- What it did: it showed the menu, and "That link is damaged, so here's a fresh sign." So did a whole,
+  good link followed by ``&x=` `` or by `#100%`.
+
+**2. On a phone, a long message breaks the clock across two lines.**
+
+- Input: at 360 by 640, start "wagon wheel motor in" on "Wagon Wheel Motor Inn", tap ←, and wait until
+  the clock has 12.4 seconds.
+- Right answer: "12.4" on one line, under "Seconds". The ticket asks that everything fits that phone.
+- What it did: it showed "12." above "4", under "SECO" and "NDS". The caption breaks for shorter
+  messages too, as "SECON" and "DS" for "old horse motel" on "Golden Horse Motel". With 23 m's as the
+  message, even "0.0" is split. The buttons all still fit.
+
+### For the owner to decide
+
+1. **Should the advice steer a player into a loss that a stand-in could save?** Start "m" on "Mam", and
+   land on the pink m (`r49R47s15`). Jumping whenever the page says "Jump now" then burns the other m,
+   and ends in "Lights out". Going on with `r83R62` wins. README.md names this gap, but the page says
+   only "That pink letter is lost", and never that the blue m would do.
+2. **Should a message be told that it isn't in a name that plainly has it?** "thin inn" on "The
+   Thunderbird Motor Lodge and Inn" gets "Those letters aren't all in the name, in that order", since
+   "Inn" is past the 24th letter. README.md names this too, and the warning about 24 letters does show.
+3. **Should starting over keep the spark in view, as going back does?** At 360 by 640, press **My turn**
+   13 seconds into **Show me** for "ghost". The spark is off the screen for 0.8 seconds while the camera
+   glides back. After R, a player who runs at once first sees it with 0.7 on the clock, at "Jump now".
+4. **Should a double tap start the clock?** On an upright phone, **Jump** appears where **Light the
+   spark** and **Race it** were. A second tap hops on the spot, and sets off the clock and the rival. The
+   buttons at a run's end wait for a moment, and the pad at its start doesn't.
