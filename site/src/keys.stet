@@ -1,6 +1,17 @@
 // The keyboard. W, A, S and D go by their place on it, so that they're together in any layout.
 import ./controls
 import ./play
+import ./spark { Steer }
+
+type Motion = steer(Steer) | jump | go_back
+
+table motion_for(code: Str) -> Motion? {
+  "ArrowLeft" or "KeyA"          => :steer(:back)
+  "ArrowRight" or "KeyD"         => :steer(:forward)
+  "Space" or "ArrowUp" or "KeyW" => :jump
+  "ArrowDown" or "KeyS"          => :go_back
+  else                           => none
+}
 
 spec fn moves_spark(code: Str) -> Bool {
   code is "KeyW" | "KeyA" | "KeyS" | "KeyD" | "Space"
@@ -26,22 +37,22 @@ pub fn press(event: KeyEvent) {
   }
 
   if play.game is none or event.in_text_field or event.ctrl or event.meta or event.alt { return }
-  match event.key {
-    "r" | "R" => if not event.repeat and not play.is_watching { play.start_over() }
-    "Escape" => play.leave()
-    else => if play.is_running { move_spark(event) }
+  if motion_for(event.code) is some(motion) {
+    if play.is_running { move_spark(motion, event) }
+  } else if event.code == "KeyR" or event.key is "r" | "R" {
+    if not event.repeat and not play.is_watching { play.start_over() }
+  } else if event.key == "Escape" {
+    play.leave()
   }
 }
 
-fn move_spark(event: KeyEvent) {
-  match event.code {
-    "ArrowLeft" | "KeyA" => controls.hold(event.code, :back)
-    "ArrowRight" | "KeyD" => controls.hold(event.code, :forward)
+fn move_spark(motion: Motion, event: KeyEvent) {
+  match motion {
+    :steer(way) => controls.hold(event.code, way)
 
     // A jump burns a letter, so a key that's held down mustn't jump again on landing.
-    "Space" | "ArrowUp" | "KeyW" => if not event.repeat { controls.jump() }
-    "ArrowDown" | "KeyS" => if not event.repeat { controls.go_back() }
-    else => return
+    :jump => if not event.repeat { controls.jump() }
+    :go_back => if not event.repeat { controls.go_back() }
   }
 
   event.prevent_default()
