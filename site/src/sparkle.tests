@@ -1,5 +1,5 @@
-import test_tabs { BrowserTab, css, wait }
-import ./helpers { jump_past, position_of, spark_at, start_game, status, tubes }
+import test_tabs { BrowserTab, becomes_true, css, wait }
+import ./helpers { jump_past, play_tape, position_of, spark_at, start_game, status, tubes }
 
 with test_tabs
 
@@ -119,4 +119,38 @@ test "at the end of a bracket, a red line comes with the advice to go back" {
   wait(3s)
   expect tab.attribute(css(".aim"), "data-landing") == "on_needed" and mark(tab, "cx") < 116.0
   expect status(tab) == "You've run out of room. Press ↓ to go back for a run-up."
+}
+
+// Jumps, and reads the line's color and the advice in every tick until the spark has landed.
+fn expect_jump_to_stay(tab: BrowserTab, landing: Str, advice: Str) {
+  expect tab.attribute(css(".aim"), "data-landing") == landing
+  tab.set_frame_rate(100)
+  tab.press("space")
+  expect becomes_true(1s, () => tab.count(css("#spark.flying")) == 1)
+  while tab.count(css("#spark.flying")) == 1 {
+    expect tab.attribute(css(".aim"), "data-landing") == landing and status(tab) == advice
+    wait(10ms)
+  }
+
+  wait(30ms)
+}
+
+test "a jump back to an earlier bracket stays gray in the air" {
+  tab = start_game("Mam", "a")
+  play_tape(tab, "r30R46s30e1")
+  tab.key_down("left")
+  expect_jump_to_stay(tab, "nowhere", "Steer in the air, or let go to drop.")
+  expect spark_at(tab).x < -90.0 and spark_at(tab).y == -110.0
+}
+
+test "a hop on the spot stays gray in the air, and a good jump stays green" {
+  tab = start_game("Mam", "a")
+  expect_jump_to_stay(tab, "nowhere", "Steer in the air, or let go to drop.")
+  expect spark_at(tab) == Point { x: -274.0, y: -110.0 }
+
+  tab.press("r")
+  play_tape(tab, "r30")
+  tab.key_down("right")
+  expect_jump_to_stay(tab, "safe", "Steer in the air just as you are now.")
+  expect 0.0 < spark_at(tab).x < 188.0 and tubes(tab, ".lit") == "mam"
 }
