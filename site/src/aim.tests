@@ -151,3 +151,76 @@ test "a player who jumps whenever they're told to wins each of a real name's wor
 
   expect lost == []
 }
+
+type Verdict = fall | same_rail | back_for_nothing | back_for_a_letter | onward
+
+// Judges a jump by README.md's words, from where it began and where it ends.
+fn verdict_on(takeoff: Run, end: Run, course: Course) -> Verdict {
+  if end.spark is :fallen(_) { return :fall }
+  (:riding(left), :riding(reached)) = (takeoff.spark, end.spark) else return :onward
+  if reached.foothold == left.foothold { return :same_rail }
+
+  x = takeoff.spark.position(course).x
+  is_earlier = reached.foothold is :bracket(place)
+    and course.brackets[place].bounds.center().x < Goal.foothold(left.foothold).x(course)
+  is_blue_behind = any place, letter in course.sign.letters {
+    is_behind = if takeoff.spark.letter() is some(own) {
+      place < own
+    } else {
+      letter.tube.bounds.right < x
+    }
+
+    is_behind and takeoff.lit[place] and not course.needed[place]
+  }
+
+  if not is_earlier {
+    :onward
+  } else if is_blue_behind {
+    :back_for_a_letter
+  } else {
+    :back_for_nothing
+  }
+}
+
+fn end_of(line: Aim, from: Run, steer: Steer, course: Course) -> Run {
+  var run = copy from
+  for tick in 0..line.path.size - 1 {
+    is_held = tick < (line.let_go_after else line.path.size)
+    run.step(Input { steer: if is_held { steer } else { :still }, jumps: tick == 0 }, course)
+  }
+
+  run
+}
+
+test "however a jump is steered, its line is gray just when that landing would be at takeoff" {
+  set_time_limit(120s)
+  var dice = random.new(5), seen = Set<Verdict>()
+  for (name, word) in [("Mam", "a"), ("Mam Inn", "ai"), ("Golden Horse Motel", "ghost")] {
+    offer = Frozen.of(Offer.find(Sign(name), word))
+    for _ in 0..40 {
+      var game = Game(offer)
+      for input in offer.route[..dice.below(offer.route.size)] { game.advance(Move { input }) }
+      for _ in 0..3 {
+        hold(edit game, Steer.all[dice.below(3)], dice.below(60))
+        if game.run.spark is not :riding(_) { break }
+        takeoff = copy game.run
+        loop {
+          steer = Steer.all[dice.below(3)]
+          line = aim(game.run, steer, offer.course)
+          verdict = verdict_on(takeoff, end_of(line, game.run, steer, offer.course), offer.course)
+          expect (line.landing == :nowhere) == (verdict is :fall | :same_rail | :back_for_nothing)
+          if game.run.spark is :flying(_) { seen.add(verdict) }
+
+          game.advance(Move { input: Input { steer, jumps: true } })
+          for _ in 0..dice.below(20) {
+            if game.run.spark is :flying(_) { hold(edit game, steer, 1) }
+          }
+
+          if game.run.spark is not :flying(_) { break }
+        }
+      }
+    }
+  }
+
+  expect Verdict.all.filter(verdict => not seen.has(verdict)) == []
+}
