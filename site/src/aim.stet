@@ -46,6 +46,11 @@ pub fn aim(from: Run, steer: Steer, course: Course) -> Aim {
     result.let_go_after is none
   }
 
+  // A line that ends on the rail that was jumped from is gray, in the air as at takeoff.
+  claim if end.spark is :riding(reached) and from.spark.last_ride()?.foothold == reached.foothold {
+    result.landing == :nowhere
+  }
+
   held = follow(from, steer, none, course)
   if steer != :forward or landing_of(held.end, course) == :safe { return held.aim(from, course) }
 
@@ -116,9 +121,9 @@ fn next_goals(run: Run, course: Course) -> List<Goal> {
 }
 
 // A jump back onto the same bracket gets nowhere, just as a fall does. So does one onto an earlier
-// bracket, unless there's a blue letter to go back for.
+// bracket, unless there's a blue letter to go back for. In the air, it's judged as at takeoff.
 fn gets_nowhere(from: Run, to: Run, course: Course) -> Bool {
-  (:riding(before), :riding(after)) = (from.spark, to.spark) else return false
+  (some(before), :riding(after)) = (from.spark.last_ride(), to.spark) else return false
   is_earlier = Goal.foothold(after.foothold).x(course) < Goal.foothold(before.foothold).x(course)
   before.foothold == after.foothold
     or (after.foothold is :bracket(_) and is_earlier and not from.has_skipped_spare(course))

@@ -1,7 +1,10 @@
 import random
+import ./course { bracket }
 import ./dictionary { hidden_words }
 import ./game { Game }
+import ./jumps { find_jump }
 import ./offer { Offer }
+import ./run { replay }
 import ./sign { Sign }
 import ./tape { Move }
 
@@ -17,14 +20,24 @@ fn hold(edit game: Game, steer: Steer, ticks: Int) {
   for _ in 0..ticks { game.advance(Move { input: Input { steer } }) }
 }
 
+fn stays_green_for_a_tenth(game: Game) -> Bool {
+  var later = copy game
+  for _ in 0..6 {
+    if not is_green(later, :forward) { return false }
+    hold(edit later, :forward, 1)
+  }
+
+  true
+}
+
 // Plays by the page's advice and the color of the aim alone, jumping some ticks after it turns
-// green.
+// green. It lets a mere flicker go by.
 fn follows_advice_to_a_win(offer: Offer, lateness: Int) -> Bool {
   var game = Game(Frozen.of(offer))
   while game.outcome() is none and game.ticks < 6000 {
     match game.situation() {
       :at_the_end => hold(edit game, :back, 90)
-      :must_jump if is_green(game, :forward) => {
+      :must_jump if stays_green_for_a_tenth(game) => {
         hold(edit game, :forward, lateness)
         game.advance(Move { input: Input { jumps: true } })
       }
@@ -101,19 +114,22 @@ test "wherever a player wanders, a jump on green that's steered as shown follows
   )
 
   offer = Frozen.of(Offer.find(Sign(name), word))
-  var dice = random.new(7), on_route = Game(offer), drops = 0
-  for input in offer.route {
-    var game = copy on_route
-    hold(edit game, Steer.all[dice.below(3)], dice.below(30))
-    hold(edit game, Steer.all[dice.below(3)], dice.below(30))
-    on_route.advance(Move { input })
-    for steer in Steer.all {
-      line = aim(game.run, steer, offer.course)
-      expect line.let_go_after is none or line.landing == :safe
-      if line.landing != :safe or game.run.is_over() { continue }
-      var landed = copy game
-      expect jump_as_shown(edit landed, steer) == line.path
-      if line.let_go_after is not none { drops += 1 }
+  var dice = random.new(7), drops = 0
+  for _ in 0..2 {
+    var on_route = Game(offer)
+    for input in offer.route {
+      var game = copy on_route
+      hold(edit game, Steer.all[dice.below(3)], dice.below(30))
+      hold(edit game, Steer.all[dice.below(3)], dice.below(30))
+      on_route.advance(Move { input })
+      for steer in Steer.all {
+        line = aim(game.run, steer, offer.course)
+        expect line.let_go_after is none or line.landing == :safe
+        if line.landing != :safe or game.run.is_over() { continue }
+        var landed = copy game
+        expect jump_as_shown(edit landed, steer) == line.path
+        if line.let_go_after is not none { drops += 1 }
+      }
     }
   }
 
@@ -196,31 +212,50 @@ test "however a jump is steered, its line is gray just when that landing would b
   set_time_limit(120s)
   var dice = random.new(5), seen = Set<Verdict>()
   for (name, word) in [("Mam", "a"), ("Mam Inn", "ai"), ("Golden Horse Motel", "ghost")] {
-    offer = Frozen.of(Offer.find(Sign(name), word))
-    for _ in 0..40 {
-      var game = Game(offer)
-      for input in offer.route[..dice.below(offer.route.size)] { game.advance(Move { input }) }
+    offer = Offer.find(Sign(name), word)
+    for trial in 0..80 {
+      // If the first pink letter is made blue, the route leaves one behind to go back for.
+      var course = copy offer.course
+      if trial % 2 == 0 { course.needed[offer.places[0]] = false }
+
+      var run = replay(course, offer.route[..dice.below(offer.route.size)])
       for _ in 0..3 {
-        hold(edit game, Steer.all[dice.below(3)], dice.below(60))
-        if game.run.spark is not :riding(_) { break }
-        takeoff = copy game.run
+        run_up = Input { steer: Steer.all[dice.below(3)] }
+        for _ in 0..dice.below(60) { run.step(run_up, course) }
+        if run.spark is not :riding(_) { break }
+        takeoff = copy run
         loop {
           steer = Steer.all[dice.below(3)]
-          line = aim(game.run, steer, offer.course)
-          verdict = verdict_on(takeoff, end_of(line, game.run, steer, offer.course), offer.course)
+          line = aim(run, steer, course)
+          verdict = verdict_on(takeoff, end_of(line, run, steer, course), course)
           expect (line.landing == :nowhere) == (verdict is :fall | :same_rail | :back_for_nothing)
-          if game.run.spark is :flying(_) { seen.add(verdict) }
+          if run.spark is :flying(_) { seen.add(verdict) }
 
-          game.advance(Move { input: Input { steer, jumps: true } })
+          run.step(Input { steer, jumps: true }, course)
           for _ in 0..dice.below(20) {
-            if game.run.spark is :flying(_) { hold(edit game, steer, 1) }
+            if run.spark is :flying(_) { run.step(Input { steer }, course) }
           }
 
-          if game.run.spark is not :flying(_) { break }
+          if run.spark is not :flying(_) { break }
         }
       }
     }
   }
 
   expect Verdict.all.filter(verdict => not seen.has(verdict)) == []
+}
+
+test "a jump back for a blue letter stays green, even once the spark has flown over that letter" {
+  var course = Course(Sign("i"), [])
+  course.brackets.push(bracket(Point { x: 130.0, y: -230.0 }, 120.0))
+  over_the_i = find_jump(Run(course), :foothold(:bracket(1)), course) else panic("no jump")
+  var run = replay(course, over_the_i)
+  for _ in 0..15 { run.step(Input { steer: :back }, course) }
+  loop {
+    expect aim(run, :back, course).landing == :safe
+    run.step(Input { steer: :back, jumps: true }, course)
+    if run.spark is not :flying(_) { break }
+  }
+
+  expect Goal.foothold(:bracket(0)).is_met(run.spark) and run.lit == [true]
 }

@@ -59,12 +59,14 @@ pub fn Run.is_untouched(self, place: Int) -> Bool {
 
 pub fn Run.is_over(self) -> Bool { @spark is :home | :fallen(_) }
 
-// Says whether the spark has gone past a letter that still has to be burned.
+// Says whether the spark has gone past a letter that still has to be burned. In the air, that goes
+// by where it took off.
 pub fn Run.has_skipped_spare(self, course: Course) -> Bool {
-  x = @spark.position(course).x
+  spark = if @spark is :flying(flight) { Spark.riding(flight.takeoff) } else { @spark }
+  x = spark.position(course).x
   for place, letter in course.sign.letters {
     if not @lit[place] or course.needed[place] { continue }
-    return if @spark.letter() is some(own) { place < own } else { letter.tube.bounds.right < x }
+    return if spark.letter() is some(own) { place < own } else { letter.tube.bounds.right < x }
   }
 
   false

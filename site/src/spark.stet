@@ -44,11 +44,11 @@ pub type Ride {
 }
   claim @speed.abs() <= top_speed
 
-// A jump from a tube has no bracket to go back to.
+// The takeoff is the spark as it was when it jumped.
 pub type Flight {
   pub readonly position: Point,
   pub readonly velocity: Point = Point {},
-  pub readonly from_bracket: Int? = none,
+  pub readonly takeoff: Ride,
 }
   claim @velocity.x.abs() <= top_speed and @velocity.y.abs() <= fastest_fall
 
@@ -61,6 +61,15 @@ pub fn Spark.letter(self) -> Int? {
   :riding(ride) = self else return none
   :letter(place) = ride.foothold else return none
   place
+}
+
+// In the air, this is the ride that it jumped from.
+pub fn Spark.last_ride(self) -> Ride? {
+  match self {
+    :riding(ride) => ride
+    :flying(flight) => flight.takeoff
+    :fallen(_) | :home => none
+  }
 }
 
 pub fn Spark.position(self, course: Course) -> Point {
@@ -76,11 +85,8 @@ pub fn Spark.position(self, course: Course) -> Point {
 // spark has jumped from is dark, and can't support it again.
 pub fn Spark.way_back(self, input: Input) -> Foothold? {
   if not input.goes_back { return none }
-  match self {
-    :riding(ride) => ride.foothold
-    :flying(flight) => :bracket(try flight.from_bracket)
-    :fallen(_) | :home => none
-  }
+  foothold = try @last_ride()?.foothold
+  if self is :flying(_) and foothold is :letter(_) { none } else { foothold }
 }
 
 pub fn Spark.next(self, input: Input, course: Course, lit: [Bool]) -> Spark {
@@ -110,24 +116,22 @@ pub fn Spark.next(self, input: Input, course: Course, lit: [Bool]) -> Spark {
   // Going back on a rail ends at rest at its start, whatever else is pressed.
   claim if input.goes_back and self is :riding(was) { is_at_rest_at_start(result, was.foothold) }
 
-  // A flight knows the bracket that it began on, and that's where going back in the air ends.
+  // A flight knows where it began. If that's a bracket, it's where going back in the air ends.
   claim if result is :flying(now) {
     match self {
-      :riding(was) => every place: Int {
-        (now.from_bracket == place) == (was.foothold == :bracket(place))
-      }
-      :flying(was) => now.from_bracket == was.from_bracket
+      :riding(was) => identical(now.takeoff, was)
+      :flying(was) => identical(now.takeoff, was.takeoff)
       :fallen(_) | :home => false
     }
   }
 
-  claim if input.goes_back and self is :flying(was) and was.from_bracket is some(place) {
+  claim if input.goes_back and self is :flying(was) and was.takeoff.foothold is :bracket(place) {
     is_at_rest_at_start(result, :bracket(place))
   }
 
   // Unless it goes back to its bracket, nothing bounces the spark or holds it up, and a flight only
   // ends on what it has come to.
-  claim if self is :flying(was) and not (input.goes_back and was.from_bracket is not none) {
+  claim if self is :flying(was) and not (input.goes_back and was.takeoff.foothold is :bracket(_)) {
     may_become(was.next(input.steer, course), result, course)
   }
 
@@ -171,7 +175,7 @@ fn Ride.jump(self, course: Course) -> Flight {
   Flight {
     position: course.rail(@foothold).at(@along),
     velocity: Point { x: @speed * carried_speed, y: -lift },
-    from_bracket: if @foothold is :bracket(place) { place } else { none },
+    takeoff: self,
   }
 }
 

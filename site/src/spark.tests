@@ -14,6 +14,10 @@ fn on_letter(place: Int, speed: F64 = 0.0) -> Spark {
   :riding(Ride { foothold: :letter(place), speed })
 }
 
+fn in_the_air(position: Point, velocity: Point = Point {}) -> Spark {
+  :flying(Flight { position, velocity, takeoff: Ride { foothold: :bracket(0) } })
+}
+
 test "the spark climbs a stem, and stays where it's left" {
   course = Course(Sign("l"), [])
   climbed = after(38, on_letter(0), forward, course, [true])
@@ -46,7 +50,7 @@ test "a running jump goes higher and further than a standing one" {
 
 test "the fastest fall is caught by a lit tube, and goes through a dark one" {
   course = Course(Sign("z"), [])
-  falling = Spark.flying(Flight { position: Point { x: 60.0, y: -900.0 - F64(each(0..15)) } })
+  falling = in_the_air(Point { x: 60.0, y: -900.0 - F64(each(0..15)) })
   expect after(200, falling, Input {}, course, [true]).position(course).y < -90.0
   expect after(200, falling, Input {}, course, [false]) is :fallen(_)
 }
@@ -86,7 +90,7 @@ test "every lit tube catches a spark that crosses it, from any side and however 
         from = piece[0] - velocity * (tick * lead)
         if tube.is_within(5.0, from) { continue }
 
-        spark = Spark.flying(Flight { position: from, velocity })
+        spark = in_the_air(from, velocity: velocity)
         :flying(through_dark) =
           spark.next(Input {}, course, [false]) else panic("a dark tube caught it")
         if [tube.points, tube.trim].any(line => crosses(from, through_dark.position, line)) {
@@ -120,20 +124,20 @@ test "a bracket lets the spark jump off, and catches it again" {
 
 test "a bracket doesn't catch a spark that's still rising, however slowly" {
   (speed_down, is_caught) = each((-30.0, false), (-20.0, true))  // Gravity adds 24 in a tick.
-  flight = Flight { position: Point { x: -200.0, y: -110.0 }, velocity: Point { y: speed_down } }
-  spark = Spark.flying(flight).next(Input {}, Course(Sign("a"), []), [true])
+  airborne = in_the_air(Point { x: -200.0, y: -110.0 }, velocity: Point { y: speed_down })
+  spark = airborne.next(Input {}, Course(Sign("a"), []), [true])
   expect (spark is :riding(_)) == is_caught
 }
 
 test "there's no jumping in the air" {
   course = Course(Sign("a"), [])
-  airborne = Spark.flying(Flight { position: Point { y: -300.0 } })
+  airborne = in_the_air(Point { y: -300.0 })
   expect airborne.next(Input { jumps: true }, course, [true])
     == airborne.next(Input {}, course, [true])
 }
 
 test "a jump that would overshoot drops onto the star" {
   course = Course(Sign("a"), [])
-  flight = Flight { position: Point { x: 280.0, y: -500.0 }, velocity: Point { x: 400.0 } }
-  expect after(100, :flying(flight), forward, course, [true]) == :home
+  airborne = in_the_air(Point { x: 280.0, y: -500.0 }, velocity: Point { x: 400.0 })
+  expect after(100, airborne, forward, course, [true]) == :home
 }
