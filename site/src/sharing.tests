@@ -46,8 +46,9 @@ test "the friend can play the same sign, and go back to the one they were sent" 
 }
 
 test "a damaged link opens a fresh sign, and says so" {
-  tab = open_tab("/?name=motel&lit=10")
+  tab = open_tab(each("/?name=motel&lit=10", "/?name=mam&lit=01&says=a"))
   expect tab.is_visible("That link is damaged, so here's a fresh sign.")
+    and tab.count(css(".toast")) == 1
   expect tubes(tab, ".lit") == "goldenhorsemotel"
 }
 
@@ -97,4 +98,23 @@ test "a lost run's link is its picture, and copying it makes no fuss" {
   tab = burn_a_sign()
   expect copied_query(tab) == "name=ns&lit=01&says=s"
   expect tab.is_visible("The link is copied. Send it to a friend.")
+}
+
+const picture = "name=mam&lit=010&says=a"
+const with_run = "{picture}&run=r30R76R66R53"
+
+test "a backtick or a backslash at the end of a link costs its run, and not its picture" {
+  (link, stray) = (each(picture, with_run), each("`", "\\"))
+  tab = open_link("{link}{stray}")
+  expect tubes(tab, ".lit") == "a" and tab.is_visible("The sign says “a”")
+  expect tab.is_visible(notice) == (link == with_run) and tab.count(css(".toast")) == 0
+}
+
+test "a link can be raced, whatever follows it after a # or in another parameter" {
+  tab = open_link("{with_run}{each("#100%", "&x=`")}")
+  expect tubes(tab, ".lit") == "a"
+    and tab.count(css(".friends-time")) == 1
+    and not tab.screen().contains("damaged")
+  tab.click("Race it")
+  expect tab.count(css("#rival")) == 1 and tab.address() == "/"
 }
