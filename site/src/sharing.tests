@@ -118,3 +118,33 @@ test "a link can be raced, whatever follows it after a # or in another parameter
   tab.click("Race it")
   expect tab.count(css("#rival")) == 1 and tab.address() == "/"
 }
+
+const punctuation = "!\"#$%&'()*+,-./:;<=>?@[\\]^_`\{|}~"
+
+// The screen's first line is the address.
+fn shown_at(tab: BrowserTab, query: Str) -> Text {
+  tab.visit("/?{query}")
+  tab.screen().cut('\n').1 else panic("the page is blank")
+}
+
+test "nothing after a #, or in a parameter that the page doesn't use, changes what a link shows" {
+  set_time_limit(240s)
+  tab = open_link(with_run)
+  plain = shown_at(tab, with_run)
+  marks: List<Text> = punctuation.chars.list().map(mark => "{mark}")
+  for odd in marks + [" ", "é", "🔥", "%FF", "%00", "%2"] {
+    unused = if odd is "&" | "#" { "" } else { "{odd}name=x{odd}" }
+    expect shown_at(tab, "x={unused}&{with_run}&y={unused}#{odd}run=x&name=x{odd}") == plain
+  }
+
+  expect shown_at(tab, "{picture}#&run=r30R76R66R53") == shown_at(tab, picture)
+  tab.visit("/#?{with_run}")
+  expect tab.is_visible("Light the spark") and not tab.screen().contains("damaged")
+}
+
+test "a backtick or a backslash does what a full stop does, whichever part of a link is last" {
+  link = each(with_run, "name=ham&lit=011&says=a+m", "name=mam&lit=010", "lit=010&name=mam")
+  tab = open_link(link)
+  with_full_stop = shown_at(tab, "{link}.")
+  for stray in ["`", "\\"] { expect shown_at(tab, "{link}{stray}") == with_full_stop }
+}
