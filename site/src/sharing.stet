@@ -1,7 +1,6 @@
 // Sends a burned sign to a friend, and receives one.
 import browser
 import router
-import url
 import widgets/toasts
 import ./camera
 import ./link { Link }
@@ -12,7 +11,8 @@ import ./recording { Recording }
 
 const scene_styles: Str = embed "../scene.css"
 
-live query: Text = url.parse(router.url)?.query else ""
+// `url.parse` would refuse the whole address for one stray character, wherever it was.
+live query: Text = router.url.cut('#').0.cut('?').1 else ""
 pub live received = Link.from_query(@query)
 
 // Someone who has seen the sign burn for real isn't shown it burning down again.
