@@ -97,6 +97,26 @@ test "a best run from before going back can still be raced" {
   expect tab.is_visible("Race your best") and status(tab).ends_with("Your best is 8.5 seconds.")
 }
 
+test "the page's own moves show the page's own time" {
+  tab = start_game("Mam", "a")
+  play_tape(tab, "r30R76R66R53")
+  expect status(tab)
+    == "You burned it out in 3.8 seconds. The page takes 3.8. Your best is 3.8 seconds."
+}
+
+// The page stored just these for this win, when its clock was a sum of fractions.
+test "a best time that was stored a hair short is shown, raced and tied as the time that it was" {
+  set_time_limit(120s)
+  tab = open_with_best(3.7499999999999916)
+  tab.store(:local, "best-run/mam/a", `"r30R76R66R53"`)
+  stored = tab.stored(:local, "best-times")
+  expect status(tab).ends_with("Your best is 3.8 seconds.")
+  tab.click("Race your best")
+  play_tape(tab, "r30R76R66R53")
+  expect status(tab).ends_with("A dead heat. Your best is 3.8 seconds.")
+  expect tab.stored(:local, "best-times") == stored
+}
+
 test "an old best time has no run until it's beaten" {
   set_time_limit(120s)
   tab = open_with_best(6.0)

@@ -42,6 +42,23 @@ test "the rival waits for the first move, and each win is compared with the same
   }
 }
 
+test "runs of the same time tie, with or without slow motion, and a tick less can show" {
+  set_time_limit(240s)
+  (plain, slowed) = ("l1s281r30R76R66R53", "l1b60s161r30R76R66R53")
+  (friends, time, own, expected) = each(
+    (plain, "8.5", slowed, "A dead heat."),
+    (slowed, "8.5", plain, "A dead heat."),
+    ("l1s280r30R76R66R53", "8.4", plain, "Your friend was 0.1 seconds quicker."),
+    ("l1s280r30R76R66R53", "8.4", slowed, "Your friend was 0.1 seconds quicker."),
+  )
+  tab = open_link("name=mam&lit=010&says=a&run={friends}")
+  expect tab.is_visible("Your friend took {time} seconds.")
+  tab.click("Race it")
+  play_tape(tab, own)
+  expect comparison(tab) == expected
+    and status(tab).starts_with("You burned it out in 8.5 seconds.")
+}
+
 test "a rival that finishes burns nothing and wins nothing, and the player's win is their own" {
   set_time_limit(240s)
   tab = race(mam_query(510))

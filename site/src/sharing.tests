@@ -113,7 +113,7 @@ test "a backtick or a backslash at the end of a link costs its run, and not its 
 test "a link can be raced, whatever follows it after a # or in another parameter" {
   tab = open_link("{with_run}{each("#100%", "&x=`")}")
   expect tubes(tab, ".lit") == "a"
-    and tab.count(css(".friends-time")) == 1
+    and tab.is_visible("Your friend took 3.8 seconds.")
     and not tab.screen().contains("damaged")
   tab.click("Race it")
   expect tab.count(css("#rival")) == 1 and tab.address() == "/"
