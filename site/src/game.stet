@@ -33,6 +33,8 @@ pub type Game {
   claim @run.lit.size == @offer.course.sign.letters.size
   // Its clock shows the time that the moves on its tape took.
   claim identical(@seconds, seconds_taken(@tape.contents()))
+  // That's a whole number of sixtieths, whatever the pace at which they went by.
+  claim @seconds == F64(@tape.beats()) / 60.0
   // Whatever is done to a game, it keeps its offer, and takes one step at most, which is taped.
   claim every method {
     identical(@offer, old @offer)
