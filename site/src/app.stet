@@ -21,11 +21,11 @@ import ./sharing
 import ./sparkle { AimLine, Sparkle }
 
 // Whichever handler or task gets there, a best time is only ever the time of a game that was won.
-claim before best_times.record(for_offer, seconds, recording) {
+claim before best_times.record(for_offer, time, recording) {
   any Game.outcome(judged) returned verdict {
     verdict == :won
       and identical(judged.offer.value, for_offer)
-      and identical(judged.seconds, seconds)
+      and judged.time == time
       and if recording is some(run) { identical(run.game, judged) }
   }
 }

@@ -4,7 +4,7 @@ import json { Json }
 import storage
 import ./offer { Offer }
 import ./recording { Recording }
-import ./times { is_quicker }
+import ./times { Time }
 
 data BestTimes { seconds: Map<Text, F64> = Map() }
 BestTimes is Json
@@ -17,9 +17,9 @@ fn key_of(offer: Offer) -> Text { "{offer.course.sign.name}/{offer.word.replace(
 // Each run is stored apart, so that damage to it can't cost a time or another run.
 fn run_key_of(offer: Offer) -> Text { "best-run/{key_of(offer)}" }
 
-pub fn record(offer: Offer, seconds: F64, recording: Recording?) {
+pub fn record(offer: Offer, time: Time, recording: Recording?) {
   key = key_of(offer)
-  if not @saved.change(times => times.improve(key, seconds)) { return }
+  if not @saved.change(times => times.improve(key, time)) { return }
 
   // If this fails, an older run may stay, but `best_run` refuses it.
   _ = Storage.set(
@@ -29,20 +29,20 @@ pub fn record(offer: Offer, seconds: F64, recording: Recording?) {
   )
 }
 
+fn BestTimes.best(self, key: Str) -> Time? { Time.nearest(try @seconds.get(key)) }
+
 // Says whether the time is a new best.
-fn BestTimes.improve(edit self, key: Str, seconds: F64) -> Bool {
-  if @seconds.get(key) is some(best) and not is_quicker(seconds, best) { return false }
-  @seconds[key] = seconds
+fn BestTimes.improve(edit self, key: Str, time: Time) -> Bool {
+  if @best(key) is some(best) and time.beats >= best.beats { return false }
+  @seconds[key] = time.seconds()
   true
 }
 
-fn best_run(stored: Str, offer: Frozen<Offer>, best: F64?) -> Recording? {
-  claim if result is some(run) {
-    identical(run.game.offer, offer) and run.game.seconds == best
-  }
+fn best_run(stored: Str, offer: Frozen<Offer>, best: Time?) -> Recording? {
+  claim if result is some(run) { identical(run.game.offer, offer) and run.game.time == best }
 
   run = try Recording.read(stored, offer)
-  if run.game.seconds == best { run } else { none }
+  if run.game.time == best { run } else { none }
 }
 
 pub view RaceYourBest(offer: Frozen<Offer>, on.race: Recording) {
@@ -52,7 +52,7 @@ pub view RaceYourBest(offer: Frozen<Offer>, on.race: Recording) {
 
 view RaceButton(offer: Frozen<Offer>, on.race: Recording) {
   live stored = storage.slot<Text>(run_key_of(offer.value), "")
-  live run = best_run(@stored.value, offer, @saved.value.seconds.get(key_of(offer.value)))
+  live run = best_run(@stored.value, offer, @saved.value.best(key_of(offer.value)))
 
   if @run is some(run) {
     <button type="button" on.click={on.race(run)}><Icon name={icons.flag}/>"Race your best"</button>
@@ -60,8 +60,8 @@ view RaceButton(offer: Frozen<Offer>, on.race: Recording) {
 }
 
 pub view BestTime(offer: Offer) {
-  if @saved.value.seconds.get(key_of(offer)) is some(seconds) {
+  if @saved.value.best(key_of(offer)) is some(time) {
     " "
-    <span class="best">"Your best is {seconds.to_fixed(1)} seconds."</span>
+    <span class="best">"Your best is {time.text()} seconds."</span>
   }
 }

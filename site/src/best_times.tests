@@ -61,6 +61,19 @@ test "two offers share a best time just when they share a course" {
   expect key_for("Mam", "am") != key_for("M am", "am")
 }
 
+test "a tick less is a new best, and a tie changes nothing, however the old time was rounded" {
+  before = BestTimes {
+    seconds: Map.of(["mam/a"], key => (key, each(8.549999999, 8.55, 8.550000001))),
+  }
+
+  var times = copy before
+  for beats in [514, 513] {
+    expect not times.improve("mam/a", Time { beats }) and times == before
+  }
+
+  expect times.improve("mam/a", Time { beats: 512 }) and times.best("mam/a") == Time { beats: 512 }
+}
+
 // Opens the menu at "a" on "Mam", in a browser that has a best time for it.
 fn open_with_best(seconds: F64) -> BrowserTab {
   tab = open_motel("Mam")
@@ -152,7 +165,8 @@ test "a win of over five minutes sets its time and its sign, but its run isn't k
 }
 
 fn seconds_of(run: Str) -> F64 {
-  Recording.read(run, Frozen.of(Offer.find(Sign("Mam"), "a")))?.game.seconds else panic("no win")
+  Recording.read(run, Frozen.of(Offer.find(Sign("Mam"), "a")))?.game.time.seconds()
+    else panic("no win")
 }
 
 test "a new best that won't fit in a link removes the older run" {

@@ -5,7 +5,8 @@ import ./postcard { Postcard }
 import ./run { Run, replay }
 import ./spark { Input }
 import ./spelling { letters_of, survivors }
-import ./tape { Move, Tape, seconds_per_tick }
+import ./tape { Move, Tape, beats_per_tick }
+import ./times { Time }
 import ./course { Course }
 
 const trail_ticks = 18
@@ -26,15 +27,13 @@ pub type Game {
   pub readonly offer: Frozen<Offer>,
   pub readonly run: Run,
   pub readonly ticks: Int = 0,
-  pub readonly seconds: F64 = 0.0,
+  pub readonly time: Time = Time {},
   pub readonly trail: List<Point>,
   pub readonly tape: Tape = Tape(),
 }
   claim @run.lit.size == @offer.course.sign.letters.size
-  // Its clock shows the time that the moves on its tape took.
-  claim identical(@seconds, seconds_taken(@tape.contents()))
-  // That's a whole number of sixtieths, whatever the pace at which they went by.
-  claim @seconds == F64(@tape.beats()) / 60.0
+  // Its clock shows the time that the moves on its tape took, in whole sixtieths of a second.
+  claim @time.beats == @tape.contents().sum(move => if move.is_slow { 2 } else { 1 })
   // Whatever is done to a game, it keeps its offer, and takes one step at most, which is taped.
   claim every method {
     identical(@offer, old @offer)
@@ -44,14 +43,9 @@ pub type Game {
       })
   }
 
-spec fn seconds_taken(moves: [Move]) -> F64 {
-  last = moves.last() else return 0.0
-  seconds_taken(moves[..moves.size - 1]) + if last.is_slow { 2.0 / 60.0 } else { 1.0 / 60.0 }
-}
-
 pub fn Game.new(offer: Frozen<Offer>) -> Game {
   claim identical(result.offer, offer) and identical(result.run, Run(offer.course))
-  claim result.ticks == 0 and result.seconds == 0.0 and result.tape.contents().is_empty()
+  claim result.ticks == 0 and result.time.beats == 0 and result.tape.contents().is_empty()
 
   run = Run(offer.course)
   Game { offer, trail: List.filled(trail_ticks, run.spark.position(offer.course)), run }
@@ -74,11 +68,11 @@ pub fn Game.advance(edit self, move: Move) {
     identical(@run, (old @run).stepped(counted.input, @offer.course))
       and @ticks == old @ticks + 1
       and @tape.contents() == old @tape.contents() + [counted]
-      and identical(@seconds, old @seconds + seconds_per_tick(move.is_slow))
+      and @time.beats == old @time.beats + beats_per_tick(move.is_slow)
   }
 
   // No move, not even going back, takes time off the clock.
-  claim not (@seconds < old @seconds)
+  claim @time.beats >= old @time.beats
 
   // Until the first move has been made, there's no going back.
   input = if @ticks == 0 { Input { ..move.input, goes_back: false } } else { move.input }
@@ -87,7 +81,7 @@ pub fn Game.advance(edit self, move: Move) {
   goes_back = @goes_back(input)
   @run.step(input, @offer.course)
   @ticks += 1
-  @seconds += seconds_per_tick(move.is_slow)
+  @time.beats += beats_per_tick(move.is_slow)
   @tape.add(Move { ..move, input })
   @trail.insert(0, @run.spark.position(@offer.course))
   @trail.truncate(trail_ticks)

@@ -15,7 +15,7 @@ fn played(name: Str, word: Str, run: Str) -> Game {
 // If this fails, a change to the rules or to the brackets has broken links that were sent.
 test "a link's run gives its time, and is written back as it was" {
   query = "name=mam&lit=010&says=a&run=l1s284r30R76R66R53"
-  expect opened(query).recording?.game.seconds.to_fixed(1) == "8.5"
+  expect opened(query).recording?.game.time.text() == "8.5"
   expect opened(query).query() == query
   expect Link.of_win(played("Mam", "a", mam_run(510))).query() == query
 }

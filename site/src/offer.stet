@@ -4,8 +4,9 @@ import ./fairness { shows_every_jump }
 import ./route
 import ./run { Run, replay }
 import ./sign { Sign }
-import ./spark { Input, ticks_per_second }
+import ./spark { Input }
 import ./spelling { find_places, letters_of, picked_letters_survive, picks_out, survivors }
+import ./times { Time }
 
 pub type Refusal = empty | not_in_order | not_shorter | no_route
 
@@ -66,4 +67,4 @@ pub fn Offer.find(sign: Sign, word: Str) -> Offer {
 // This leaves out the one that the spark starts on.
 pub fn Offer.added_brackets(self) -> Int { @course.brackets.size - 1 }
 
-pub fn Offer.route_seconds(self) -> F64 { F64(@route.size) / F64(ticks_per_second) }
+pub fn Offer.route_time(self) -> Time { Time { beats: @route.size } }

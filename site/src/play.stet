@@ -110,7 +110,7 @@ task run_ticks {
 
     playing = @game else return
     @spark_position = playing.trail[1].toward(playing.trail[0], unspent / @tick_seconds)
-    @drawn_seconds = playing.seconds - @tick_seconds + unspent
+    @drawn_seconds = playing.time.seconds() - @tick_seconds + unspent
     @camera_x += (@spark_position.x - @camera_x) * camera_stiffness * seconds
   }
 }
@@ -132,7 +132,7 @@ fn tick() {
   sounds.follow(before, playing.run.spark)
   if driven_by == :player and playing.outcome() == :won {
     link = Link.of_win(playing)
-    best_times.record(playing.offer.value, playing.seconds, link.recording)
+    best_times.record(playing.offer.value, playing.time, link.recording)
     last_sign.keep(link)
   }
 

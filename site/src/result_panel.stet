@@ -7,7 +7,6 @@ import ./link { Link }
 import ./play
 import ./play_panel { StartOver }
 import ./sharing
-import ./spark { ticks_per_second }
 
 fn headline(game: Game, outcome: Outcome) -> Text {
   match outcome {
@@ -19,13 +18,10 @@ fn headline(game: Game, outcome: Outcome) -> Text {
 }
 
 fn verdict(game: Game, outcome: Outcome) -> Text {
-  time = game.seconds.to_fixed(1)
-  page_time = game.offer.route_seconds().to_fixed(1)
-
-  // The clock is a sum of ticks, so for 3.75 seconds it can round the other way from `page_time`.
-  exact_time = (F64(game.tape.beats()) / F64(ticks_per_second)).to_fixed(1)
+  time = game.time.text()
+  page_time = game.offer.route_time().text()
   match outcome {
-    :won if play.driver == :page => "The page took {exact_time} seconds. Can you beat that?"
+    :won if play.driver == :page => "The page took {time} seconds. Can you beat that?"
     :won => "You burned it out in {time} seconds. The page takes {page_time}."
     :spelled_but_fell => "That's the word, but the spark fell. Reach the star to set a time."
     :misspelled => "You were going for “{game.offer.word}”."
@@ -50,7 +46,7 @@ pub view ResultPanel(game: Game, outcome: Outcome) {
         {verdict(game, outcome)}
         if outcome == :won and play.rival is some(rival) {
           " "
-          <strong class="comparison">{rival.comparison(game.seconds)}</strong>
+          <strong class="comparison">{rival.comparison(game.time)}</strong>
         }
         <BestTime offer={game.offer.value}/>
       </p>

@@ -3,7 +3,7 @@ import ./point { Point }
 import ./recording { Recording }
 import ./run { Run }
 import ./spark { ticks_per_second }
-import ./times { tenths_shown }
+import ./times { Time, tenths_text }
 
 pub table Owner | label: Str {
   friend        | "Friend"
@@ -46,9 +46,11 @@ pub fn Rival.position(self, seconds: F64) -> Point {
   @path[passed].from.toward(@path[passed].to, beats - F64(passed))
 }
 
-pub fn Rival.comparison(self, players_seconds: F64) -> Text {
-  lead = tenths_shown(@recording.game.seconds) - tenths_shown(players_seconds)
-  gap = "{lead.abs() / 10}.{lead.abs() % 10}"
+pub fn Rival.comparison(self, players: Time) -> Text {
+  claim if players == @recording.game.time { result == "A dead heat." }
+
+  lead = @recording.game.time.tenths() - players.tenths()
+  gap = tenths_text(lead.abs())
   if lead > 0 {
     "You beat your {@owner.name} by {gap} seconds."
   } else if lead < 0 {

@@ -12,11 +12,11 @@ test "a rival is where its run was at each time, through its slow motion and its
   var game = Game(rival.recording.game.offer)
   expect rival.position(0.0) == game.trail[0]
   for move in rival.recording.game.tape.moves() {
-    before = game.seconds
+    before = game.time.seconds()
     game.advance(move)
-    expect rival.position(game.seconds).distance(game.trail[0]) < 0.001
+    expect rival.position(game.time.seconds()).distance(game.trail[0]) < 0.001
     halfway = game.trail[1].toward(game.trail[0], 0.5)
-    expect rival.position((before + game.seconds) / 2.0).distance(halfway) < 0.001
+    expect rival.position((before + game.time.seconds()) / 2.0).distance(halfway) < 0.001
   }
 
   expect rival.position(1e6).distance(game.offer.course.star()) < 0.001
@@ -24,19 +24,19 @@ test "a rival is where its run was at each time, through its slow motion and its
 
 test "a win is compared with the rival's time" {
   (friend, best) = (rival_from(mam_query(510)), rival_from(mam_query(510), owner: :best))
-  expect friend.comparison(7.0) == "You beat your friend by 1.5 seconds."
-  expect friend.comparison(10.5) == "Your friend was 2.0 seconds quicker."
-  expect best.comparison(7.0) == "You beat your best by 1.5 seconds."
-  expect best.comparison(10.5) == "Your best was 2.0 seconds quicker."
+  expect friend.comparison(Time { beats: 420 }) == "You beat your friend by 1.5 seconds."
+  expect friend.comparison(Time { beats: 630 }) == "Your friend was 2.0 seconds quicker."
+  expect best.comparison(Time { beats: 420 }) == "You beat your best by 1.5 seconds."
+  expect best.comparison(Time { beats: 630 }) == "Your best was 2.0 seconds quicker."
 }
 
 test "times are compared as they're shown" {
   // This is 8.533 seconds, and shows as 8.5.
   rival = rival_from(mam_query(512))
-  expect rival.comparison(8.467) == "A dead heat."
-  expect rival.comparison(8.567) == "Your friend was 0.1 seconds quicker."
+  expect rival.comparison(Time { beats: 508 }) == "A dead heat."
+  expect rival.comparison(Time { beats: 514 }) == "Your friend was 0.1 seconds quicker."
 
-  // The nearest float to 8.45 is below it, though ten times that is 84.5.
-  expect 8.45.to_fixed(1) == "8.4"
-  expect rival.comparison(8.45) == "You beat your friend by 0.1 seconds."
+  // Exactly 8.45 seconds shows as 8.5.
+  expect rival.comparison(Time { beats: 507 }) == "A dead heat."
+  expect rival.comparison(Time { beats: 506 }) == "You beat your friend by 0.1 seconds."
 }

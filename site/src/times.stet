@@ -1,11 +1,31 @@
-// Compares the times of runs.
+// The times of runs, and how they're shown.
+import ./spark { ticks_per_second }
 
-// This goes by the digits on the screen, so that it can't round another way.
-pub fn tenths_shown(seconds: F64) -> Int {
-  seconds.to_fixed(1).replace(".", "").to_int() else panic("a run's time is a plain number")
+const beats_per_tenth = ticks_per_second / 10
+
+// A time is a whole number of sixtieths of a second, so equal times can't round apart.
+pub data Time { beats: Size = 0 }
+
+// A stored time may be a hair off, since older ones were added up in fractions.
+pub fn Time.nearest(seconds: F64) -> Time? {
+  beats = try (seconds * F64(ticks_per_second)).round().to_int()
+  Time { beats: try Size.of(beats) }
 }
 
-// Runs differ by a tick at least. Less than that is rounding, and counts only if it shows.
-pub fn is_quicker(seconds: F64, other: F64) -> Bool {
-  seconds < other - 0.001 or (seconds < other and seconds.to_fixed(1) != other.to_fixed(1))
+// This is for drawing and storing. A time is shown by `text`.
+pub fn Time.seconds(self) -> F64 { F64(@beats) / F64(ticks_per_second) }
+
+pub fn Time.tenths(self) -> Int {
+  // It's the nearest tenth, and exactly halfway goes up.
+  claim -3 < 6 * result - @beats <= 3
+
+  (@beats + beats_per_tenth / 2) / beats_per_tenth
+}
+
+pub fn Time.text(self) -> Text { tenths_text(@tenths()) }
+
+pub fn tenths_text(tenths: Int) -> Text {
+  require tenths >= 0
+
+  "{tenths / 10}.{tenths % 10}"
 }

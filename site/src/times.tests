@@ -1,11 +1,12 @@
 import test_tabs { css }
 import ./helpers { mam_query, open_link, open_motel, start_game, status, wait_for_tick }
 
-expect is_quicker(359.0 / 60.0, 6.0) and not is_quicker(6.0, 359.0 / 60.0)
+test "a time is stored and read back exactly" (beats: u32) {
+  expect Time.nearest(Time { beats }.seconds()) == Time { beats }
+}
 
-test "a tie isn't quicker, unless rounding makes it look so" {
-  expect not is_quicker(6.0, 6.0) and not is_quicker(5.999999999, 6.0)
-  expect is_quicker(8.549999999, 8.550000001)
+test "a stored number that no run could take isn't a time" {
+  expect Time.nearest(each(-1.0, 1e300)) is none
 }
 
 // Looks for the tenth that's nearest, and takes the later of two that are as near.
