@@ -1,6 +1,6 @@
 import random
-import test_tabs { css, wait }
-import ./helpers { start_game, status }
+import test_tabs { BrowserTab, css, wait }
+import ./helpers { play_tape, start_game, status, wait_for_tick }
 
 with test_tabs
 
@@ -32,4 +32,38 @@ test "whatever keys are pressed, the advice says to jump just while a jump's lin
   }
 
   expect greens > 20
+}
+
+fn expect_score_to_fit_either_way_up(tab: BrowserTab) {
+  for (width, height) in [(360, 640), (640, 360)] {
+    tab.resize(width, height)
+
+    // Two lines of a caption would be 33 pixels high, and of a number at least 42.
+    for box in tab.bounding_boxes(css(".score dt")) { expect box.height < 20.0 }
+    for box in tab.bounding_boxes(css("#to-burn, #clock")) { expect box.height < 35.0 }
+    expect not tab.overflows_horizontally(css("html, .score, .score *"))
+    expect tab.bounding_box(css("main")).height <= F64(height)
+    for box in tab.bounding_boxes(css("button")) {
+      expect box.x >= 0.0 and box.x + box.width <= F64(width) and box.y + box.height <= F64(height)
+      expect not box.overlaps(tab.bounding_box(css(".score")))
+    }
+  }
+}
+
+test "on a phone, a long message leaves the clock and its caption whole" {
+  set_time_limit(240s)
+  (name, message) = each<(Text, Text)>(
+    ("Wagon Wheel Motor Inn", "wagon wheel motor in"),
+    ("Golden Horse Motel", "old horse motel"),
+    ("m".repeat(24), "m".repeat(23)),
+  )
+  tab = start_game(name, message)
+  play_tape(tab, "l1")
+
+  // All digits are equally wide, so 100.0 is as wide as 999.9.
+  for (tick, time) in [(744, "12.4"), (6000, "100.0")] {
+    wait_for_tick(tab, tick)
+    expect tab.texts(css("#clock")) == [time]
+    expect_score_to_fit_either_way_up(tab)
+  }
 }
