@@ -1,6 +1,6 @@
 import random
 import test_tabs { BrowserTab, css, wait }
-import ./helpers { play_tape, start_game, status, wait_for_tick }
+import ./helpers { open_link, play_tape, start_game, status, wait_for_tick }
 
 with test_tabs
 
@@ -64,6 +64,27 @@ test "on a phone, a long message leaves the clock and its caption whole" {
   for (tick, time) in [(744, "12.4"), (6000, "100.0")] {
     wait_for_tick(tab, tick)
     expect tab.texts(css("#clock")) == [time]
+    expect_score_to_fit_either_way_up(tab)
+  }
+}
+
+test "on a phone, the score and the buttons fit, however the widest message is split into words" {
+  set_time_limit(240s)
+  tab = open_link("")
+  for (first, second) in [
+    (1, 1), (2, 2), (3, 3), (4, 4), (5, 5), (1, 7), (1, 9), (2, 8), (12, 12),
+  ] {
+    // Words of these two lengths take turns.
+    var message = ""
+    for place in 0..23 {
+      if place > 0 and [0, first].has(place % (first + second)) { message.add(" ") }
+      message.add("m")
+    }
+
+    tab.visit("/?name={"m".repeat(24)}&lit={"1".repeat(23)}0&says={message.replace(" ", "+")}")
+    tab.click("Try this sign")
+    tab.click("Light the spark")
+    expect tab.texts(css(".target")) == [message]
     expect_score_to_fit_either_way_up(tab)
   }
 }
