@@ -127,6 +127,7 @@ h1 {
 .play-panel { display: grid; grid-template-columns: 1fr auto; gap: 0.8rem 2rem; align-items: center; }
 .score { display: flex; gap: 2rem; }
 .score dd { margin: 0; font-size: 1.6rem; line-height: 1.2; font-variant-numeric: tabular-nums; }
+.score :is(dt, dd:not(.target)) { white-space: nowrap; }
 .target, .result-panel h2 { color: #ffd9ea; text-shadow: 0 0 0.6em #ff4f9e; }
 .advice { grid-area: 2 / 1; font-size: 1rem; }
 .play-panel .actions { grid-area: 2 / 2; }
@@ -162,6 +163,8 @@ h1 {
   main:not(.running) #stage { min-height: 4rem; clip-path: inset(-10rem 0 0); }
   main:not(.running) .scene { overflow: visible; }
   .menu-panel { row-gap: 0.6rem; }
+  .score { gap: 1rem; }
+  .score dd { font-size: 1.3rem; }
 
   @media (height < 44rem) {
     main:has(.menu-panel :is(.warning, .best)) .masthead p { display: none; }
