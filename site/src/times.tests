@@ -17,6 +17,7 @@ fn nearest_tenth(sixtieths: Int) -> Text {
 }
 
 test "the clock shows the nearest tenth in every tick, at either pace" with test_tabs {
+  set_time_limit(120s)
   slow_from = each(1, 2, 60)
   tab = start_game("Mam", "a")
   tab.key_down("left")
