@@ -20,9 +20,9 @@ fn hold(edit game: Game, steer: Steer, ticks: Int) {
   for _ in 0..ticks { game.advance(Move { input: Input { steer } }) }
 }
 
-fn stays_green_for_a_tenth(game: Game) -> Bool {
+fn stays_green(game: Game, ticks: Int) -> Bool {
   var later = copy game
-  for _ in 0..6 {
+  for _ in 0..ticks {
     if not is_green(later, :forward) { return false }
     hold(edit later, :forward, 1)
   }
@@ -31,13 +31,14 @@ fn stays_green_for_a_tenth(game: Game) -> Bool {
 }
 
 // Plays by the page's advice and the color of the aim alone, jumping some ticks after it turns
-// green. It lets a mere flicker go by.
-fn follows_advice_to_a_win(offer: Offer, lateness: Int) -> Bool {
+// green. It waits for a green that will last for `green_ticks`, and so has to see ahead if that's
+// over 1.
+fn follows_advice_to_a_win(offer: Offer, lateness: Int, green_ticks: Int) -> Bool {
   var game = Game(Frozen.of(offer))
   while game.outcome() is none and game.ticks < 6000 {
     match game.situation() {
       :at_the_end => hold(edit game, :back, 90)
-      :must_jump if stays_green_for_a_tenth(game) => {
+      :must_jump if stays_green(game, green_ticks) => {
         hold(edit game, :forward, lateness)
         game.advance(Move { input: Input { jumps: true } })
       }
@@ -53,8 +54,16 @@ fn follows_advice_to_a_win(offer: Offer, lateness: Int) -> Bool {
   game.outcome() == :won
 }
 
-test "the first sign can be won by following the advice, even a fifth of a second late" {
-  expect follows_advice_to_a_win(Offer.find(Sign("Golden Horse Motel"), "ghost"), each(0..=12))
+test "the first sign can be won by jumping on a steady green, even a fifth of a second late" {
+  ghost = Offer.find(Sign("Golden Horse Motel"), "ghost")
+  expect follows_advice_to_a_win(ghost, each(0..=12), 6)
+}
+
+// Two ticks late, this player meets the brief green on the r, and jumps once it has turned red.
+test "the first sign can be won by jumping on any green, unless that's exactly two ticks late" {
+  ghost = Offer.find(Sign("Golden Horse Motel"), "ghost")
+  lateness = each(0..=12)
+  expect follows_advice_to_a_win(ghost, lateness, 1) == (lateness != 2)
 }
 
 test "a hop that comes down on the same bracket isn't green" {
