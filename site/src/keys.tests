@@ -114,3 +114,19 @@ test "↓ changes nothing after a fall, during the page's run, or in the turn af
   play_tape(tab, "r30R76R66R53")
   expect copied_query(tab).ends_with("&run=r30R76R66R53")
 }
+
+test "↓ with the first move is left out of the run that's sent and stored" {
+  set_time_limit(120s)
+  tab = start_game("Mam", "a")
+  play_tape(tab, "f30R76R66R53")
+  expect status(tab).starts_with("You burned it out in 3.8 seconds.")
+  expect copied_query(tab) == "name=mam&lit=010&says=a&run=r30R76R66R53"
+  expect tab.stored(:local, "best-times") == `{"seconds":{"mam/a":3.75}}`
+  expect tab.stored(:local, "last-sign") == `"name=mam&lit=010&says=a"`
+  for key in ["best-run/mam/a", "last-run"] { expect tab.stored(:local, key) == `"r30R76R66R53"` }
+
+  tab.press("escape")
+  tab.click("Your last sign")
+  expect status(tab) == "It said “mam”, until you ran a spark along it."
+  expect tab.texts(css(".panel button")) == ["Copy link", "Save picture", "Back to the menu"]
+}

@@ -1,5 +1,7 @@
 import test_tabs { css, wait }
-import ./helpers { jump_past, mam_run, open_motel, play_tape, spark_at, start_game, status, tubes }
+import ./helpers {
+  copied_query, jump_past, mam_run, open_motel, play_tape, spark_at, start_game, status, tubes,
+}
 
 with test_tabs
 
@@ -152,4 +154,45 @@ test "the other keys run and jump too" {
   tab.press(each("w", "up"))
   wait(300ms)
   expect spark_at(tab).x == -290.0 and spark_at(tab).y < -200.0
+}
+
+test "the page shows the way to a message with no line or pad, and its link is only the picture" {
+  set_time_limit(120s)
+  tab = open_motel("Hotel California")
+  tab.type("Your own message", "hello")
+  expect status(tab)
+    == "Burn out 10 blue letters and jump over 5 pink, with 2 brackets to help, to leave “hello”."
+  tab.set_frame_rate(10)
+  tab.click("Show me")
+  while tab.count(css("#spark")) == 1 {
+    expect status(tab) == "These are the jumps that the page found."
+    expect tab.count(css(".aim, .pad")) == 0
+    wait(500ms)
+  }
+
+  expect status(tab) == "The page took 12.6 seconds. Can you beat that?"
+  expect copied_query(tab) == "name=hotel+california&lit=100110010010000&says=hello"
+}
+
+test "burning every letter puts the lights out, which can be sent but isn't kept" {
+  set_time_limit(120s)
+  tab = start_game("Mam", "m")
+  play_tape(tab, "r49R47s15r250R42")
+  expect tab.is_visible("Lights out") and status(tab) == "You were going for “m”."
+  expect tab.count(css(".star.lit")) == 1 and tab.stored_keys(:local) == ["menu", "sound"]
+  expect copied_query(tab) == "name=mam&lit=000&says="
+
+  tab.visit("/?name=mam&lit=000")
+  expect tab.is_visible("Lights out")
+  expect tab.texts(css(".panel button")) == ["Try this sign", "Make your own"]
+}
+
+test "a fall is explained, and leaves nothing to send" {
+  tab = start_game("Mam", "a")
+  play_tape(tab, "r60R12s180")
+  expect tab.is_visible("The spark fell")
+  expect status(tab)
+    == "A dark letter won't hold it. Let go of the arrow over a lit one to drop onto it."
+  expect tab.count(css(".panel button")) == 3
+  expect ["Start over", "Show me", "Change the sign"].all(label => tab.is_visible(label))
 }

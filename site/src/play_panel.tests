@@ -88,3 +88,10 @@ test "on a phone, the score and the buttons fit, however the widest message is s
     expect_score_to_fit_either_way_up(tab)
   }
 }
+
+test "the advice and the count tell of a blue letter that was jumped over" {
+  tab = start_game("Soon", "n")
+  play_tape(tab, "r42R70s40")
+  expect status(tab) == "There's a blue letter still lit behind you."
+  expect tab.texts(css("#to-burn")) == ["3"]
+}

@@ -1,7 +1,7 @@
 import test_tabs { BrowserTab, css, wait }
 import ./helpers {
   all_stored, first_brackets_left_end, going_back_run, mam_query, open_link, spark_at,
-  stand_in_query, tubes, wait_for_tick,
+  stand_in_query, status, tubes, wait_for_tick,
 }
 
 with test_tabs
@@ -97,4 +97,23 @@ test "leaving the link by the browser's buttons stops the watching" {
   tab.click("Watch the run")
   tab.forward()
   expect tab.is_visible("Light the spark") and tab.count(css("#spark")) == 0
+}
+
+test "a friend's run is watched with no line or pad, and then its sign doesn't burn down again" {
+  set_time_limit(120s)
+  tab = open_link(
+    "name=golden+horse+motel&lit=1000001101000100&says=ghost"
+      + "&run=r43R60s2r290R38s6r1s1r9R56s6r1s5r14R48s2r1s4r5R166R32s1r1s28r50R36s16r1s2"
+  )
+  expect status(tab) == "It said “golden horse motel”, until someone ran a spark along it."
+  expect tab.is_visible("Your friend took 15.4 seconds.") and tab.count(css("main.received")) == 1
+  tab.set_frame_rate(10)
+  tab.click("Watch the run")
+  while tab.count(css("#spark")) == 1 {
+    expect status(tab) == "This is your friend's run." and tab.count(css(".aim, .pad")) == 0
+    expect tab.count(css(".panel button")) == 1 and tab.is_visible("Back to the sign")
+    wait(500ms)
+  }
+
+  expect tubes(tab, ".lit") == "ghost" and tab.count(css("main.finished:not(.received)")) == 1
 }

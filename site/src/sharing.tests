@@ -46,10 +46,23 @@ test "the friend can play the same sign, and go back to the one they were sent" 
 }
 
 test "a damaged link opens a fresh sign, and says so" {
-  tab = open_tab(each("/?name=motel&lit=10", "/?name=mam&lit=01&says=a"))
+  tab = open_tab(
+    each(
+      "/?name=motel&lit=10",
+      "/?name=mam&lit=01&says=a",
+      "/?name=",
+      "/?name=%FF&lit=1",
+      "/?name=mam&lit=01&says=a&x=`#100%",
+    )
+  )
   expect tab.is_visible("That link is damaged, so here's a fresh sign.")
     and tab.count(css(".toast")) == 1
-  expect tubes(tab, ".lit") == "goldenhorsemotel"
+  expect tubes(tab, ".lit") == "goldenhorsemotel" and tab.is_visible("Light the spark")
+}
+
+test "an address with no name isn't a link, and gets no notice" {
+  tab = open_tab("/?x=1&lit=010&says=a")
+  expect tab.is_visible("Light the spark") and tab.count(css(".toast")) == 0
 }
 
 test "the saved picture has the sign as it was left, and its flicker" {
