@@ -25,7 +25,7 @@ claim before best_times.record(for_offer, time, recording) {
   any Game.outcome(judged) returned verdict {
     verdict == :won
       and identical(judged.offer.value, for_offer)
-      and judged.time == time
+      and judged.time() == time
       and if recording is some(run) { identical(run.game, judged) }
   }
 }

@@ -122,7 +122,7 @@ test "the fullest menu and a friend's sign fit on a phone, with the heading clea
   tab = open_motel(name)
   tab.type("Your own message", word)
   tab.store(:local, "last-sign", "\"{game.postcard().query()}\"")
-  tab.store(:local, "best-times", "\{\"seconds\":\{\"{key}\":{game.time.seconds()}}}")
+  tab.store(:local, "best-times", "\{\"seconds\":\{\"{key}\":{game.time().seconds()}}}")
   tab.store(:local, "best-run/{key}", "\"{game.tape.text()}\"")
   tab.resize(360, 640)
   expect tab.count(css(".actions button")) == 4

@@ -39,10 +39,10 @@ fn BestTimes.improve(edit self, key: Str, time: Time) -> Bool {
 }
 
 fn best_run(stored: Str, offer: Frozen<Offer>, best: Time?) -> Recording? {
-  claim if result is some(run) { identical(run.game.offer, offer) and run.game.time == best }
+  claim if result is some(run) { identical(run.game.offer, offer) and run.game.time() == best }
 
   run = try Recording.read(stored, offer)
-  if run.game.time == best { run } else { none }
+  if run.game.time() == best { run } else { none }
 }
 
 pub view RaceYourBest(offer: Frozen<Offer>, on.race: Recording) {

@@ -165,7 +165,7 @@ test "a win of over five minutes sets its time and its sign, but its run isn't k
 }
 
 fn seconds_of(run: Str) -> F64 {
-  Recording.read(run, Frozen.of(Offer.find(Sign("Mam"), "a")))?.game.time.seconds()
+  Recording.read(run, Frozen.of(Offer.find(Sign("Mam"), "a")))?.game.time().seconds()
     else panic("no win")
 }
 

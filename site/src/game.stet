@@ -5,8 +5,8 @@ import ./postcard { Postcard }
 import ./run { Run, replay }
 import ./spark { Input }
 import ./spelling { letters_of, survivors }
-import ./tape { Move, Tape, beats_per_tick }
-import ./times { Time }
+import ./tape { Move, Tape }
+import ./times { Time, beats_per_tick }
 import ./course { Course }
 
 const trail_ticks = 18
@@ -27,13 +27,12 @@ pub type Game {
   pub readonly offer: Frozen<Offer>,
   pub readonly run: Run,
   pub readonly ticks: Int = 0,
-  pub readonly time: Time = Time {},
   pub readonly trail: List<Point>,
   pub readonly tape: Tape = Tape(),
 }
   claim @run.lit.size == @offer.course.sign.letters.size
   // Its clock shows the time that the moves on its tape took, in whole sixtieths of a second.
-  claim @time.beats == @tape.contents().sum(move => if move.is_slow { 2 } else { 1 })
+  claim @time().beats == @tape.contents().sum(move => if move.is_slow { 2 } else { 1 })
   // Whatever is done to a game, it keeps its offer, and takes one step at most, which is taped.
   claim every method {
     identical(@offer, old @offer)
@@ -45,7 +44,7 @@ pub type Game {
 
 pub fn Game.new(offer: Frozen<Offer>) -> Game {
   claim identical(result.offer, offer) and identical(result.run, Run(offer.course))
-  claim result.ticks == 0 and result.time.beats == 0 and result.tape.contents().is_empty()
+  claim result.ticks == 0 and result.time().beats == 0 and result.tape.contents().is_empty()
 
   run = Run(offer.course)
   Game { offer, trail: List.filled(trail_ticks, run.spark.position(offer.course)), run }
@@ -68,11 +67,11 @@ pub fn Game.advance(edit self, move: Move) {
     identical(@run, (old @run).stepped(counted.input, @offer.course))
       and @ticks == old @ticks + 1
       and @tape.contents() == old @tape.contents() + [counted]
-      and @time.beats == old @time.beats + beats_per_tick(move.is_slow)
+      and @time().beats == old @time().beats + beats_per_tick(move.is_slow)
   }
 
   // No move, not even going back, takes time off the clock.
-  claim @time.beats >= old @time.beats
+  claim @time().beats >= old @time().beats
 
   // Until the first move has been made, there's no going back.
   input = if @ticks == 0 { Input { ..move.input, goes_back: false } } else { move.input }
@@ -81,7 +80,6 @@ pub fn Game.advance(edit self, move: Move) {
   goes_back = @goes_back(input)
   @run.step(input, @offer.course)
   @ticks += 1
-  @time.beats += beats_per_tick(move.is_slow)
   @tape.add(Move { ..move, input })
   @trail.insert(0, @run.spark.position(@offer.course))
   @trail.truncate(trail_ticks)
@@ -94,6 +92,8 @@ pub fn Game.advance(edit self, move: Move) {
 pub fn Game.goes_back(self, input: Input) -> Bool {
   @ticks > 0 and @run.spark.way_back(input) is not none
 }
+
+pub fn Game.time(self) -> Time { @tape.time }
 
 // Returns the input that the page plays next, when it's showing the way.
 pub fn Game.next_in_route(self) -> Input? { @offer.route.get(@ticks) }

@@ -16,7 +16,7 @@ test "the clock and the tape run from the first move until the star" {
   game = played(offer, idle + offer.route + idle, is_slow: is_slow)
   expect game.outcome() == :won and game.left_to_burn() == 0
   expect game.tape.moves() == offer.route.map(input => Move { input, is_slow })
-  expect game.time.beats == offer.route.size * tick_beats
+  expect game.time().beats == offer.route.size * tick_beats
 }
 
 const go_back = Input { goes_back: true }
@@ -32,7 +32,7 @@ test "going back takes a tick on the clock, and leaves no trail" {
   run_on = Input { steer: :forward }
   inputs = List.filled(30, run_on) + [Input { jumps: each(false, true) }] + List.filled(19, run_on)
   game = played(offer_of("Mam", "a"), inputs + [go_back], is_slow: is_slow)
-  expect game.time.seconds().to_fixed(3) == time
+  expect game.time().seconds().to_fixed(3) == time
   expect game.trail == List.filled(trail_ticks, Point { x: -290.0, y: -110.0 })
 }
 

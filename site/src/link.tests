@@ -15,7 +15,7 @@ fn played(name: Str, word: Str, run: Str) -> Game {
 // If this fails, a change to the rules or to the brackets has broken links that were sent.
 test "a link's run gives its time, and is written back as it was" {
   query = "name=mam&lit=010&says=a&run=l1s284r30R76R66R53"
-  expect opened(query).recording?.game.time.text() == "8.5"
+  expect opened(query).recording?.game.time().text() == "8.5"
   expect opened(query).query() == query
   expect Link.of_win(played("Mam", "a", mam_run(510))).query() == query
 }
@@ -63,6 +63,6 @@ test "five minutes with 400 presses and releases fit beside the longest name and
 test "five minutes fit when nearly all of the 400 presses are of ↓" {
   run = "l1{"e100".repeat(150)}{"e10".repeat(244)}e333r31R76R66R53"
   game = played("Mam", "a", run)
-  expect game.tape.beats() == 18000 and Link.of_win(game).query() == "{mam}&run={run}"
+  expect game.time().beats == 18000 and Link.of_win(game).query() == "{mam}&run={run}"
   expect opened("{mam}&run={run}").recording?.game == game
 }

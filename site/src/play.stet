@@ -12,7 +12,8 @@ import ./point { Point }
 import ./recording { Recording }
 import ./rival { Owner, Rival }
 import ./sounds
-import ./tape { Move, seconds_per_tick }
+import ./tape { Move }
+import ./times { seconds_per_tick }
 
 const zoom_seconds = 0.8
 const camera_stiffness = 3.0
@@ -110,7 +111,7 @@ task run_ticks {
 
     playing = @game else return
     @spark_position = playing.trail[1].toward(playing.trail[0], unspent / @tick_seconds)
-    @drawn_seconds = playing.time.seconds() - @tick_seconds + unspent
+    @drawn_seconds = playing.time().seconds() - @tick_seconds + unspent
     @camera_x += (@spark_position.x - @camera_x) * camera_stiffness * seconds
   }
 }
@@ -132,7 +133,7 @@ fn tick() {
   sounds.follow(before, playing.run.spark)
   if driven_by == :player and playing.outcome() == :won {
     link = Link.of_win(playing)
-    best_times.record(playing.offer.value, playing.time, link.recording)
+    best_times.record(playing.offer.value, playing.time(), link.recording)
     last_sign.keep(link)
   }
 

@@ -34,7 +34,7 @@ pub view PlayPanel(game: Game) {
     <dl class="score">
       <div><dt class="caption">"Spell"</dt><dd class="target">{game.offer.word}</dd></div>
       <div><dt class="caption">"To burn"</dt><dd id="to-burn">{game.left_to_burn()}</dd></div>
-      <div><dt class="caption">"Seconds"</dt><dd id="clock">{game.time.text()}</dd></div>
+      <div><dt class="caption">"Seconds"</dt><dd id="clock">{game.time().text()}</dd></div>
     </dl>
     <p class="advice" role="status">
       match play.driver {

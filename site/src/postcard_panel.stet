@@ -13,7 +13,7 @@ pub view PostcardPanel(link: Link) {
       </h2>
       <p role="status">"It said “{card.sign.name}”, until someone ran a spark along it."</p>
       if link.recording is some(run) {
-        <p class="friends-time">"Your friend took {run.game.time.text()} seconds."</p>
+        <p class="friends-time">"Your friend took {run.game.time().text()} seconds."</p>
       }
       if link.is_run_lost {
         <p class="warning" role="alert">"The run in this link is damaged."</p>

@@ -5,13 +5,13 @@ import ./tape { Tape, most_beats }
 
 pub type Recording { pub readonly game: Game }
   claim @game.outcome() == :won
-  claim @game.tape.beats() <= 5 * 60 * 60
+  claim @game.time().beats <= 5 * 60 * 60
 
 pub fn Recording.of(game: Game) -> Recording? {
-  claim (result is not none) == (game.outcome() == :won and game.tape.beats() <= 5 * 60 * 60)
+  claim (result is not none) == (game.outcome() == :won and game.time().beats <= 5 * 60 * 60)
   claim if result is some(kept) { identical(kept.game, game) }
 
-  if game.outcome() == :won and game.tape.beats() <= most_beats { Recording { game } } else { none }
+  if game.outcome() == :won and game.time().beats <= most_beats { Recording { game } } else { none }
 }
 
 // The text has no time in it, and isn't trusted. Its moves are played by the game's own rules.

@@ -18,7 +18,7 @@ fn headline(game: Game, outcome: Outcome) -> Text {
 }
 
 fn verdict(game: Game, outcome: Outcome) -> Text {
-  time = game.time.text()
+  time = game.time().text()
   page_time = game.offer.route_time().text()
   match outcome {
     :won if play.driver == :page => "The page took {time} seconds. Can you beat that?"
@@ -46,7 +46,7 @@ pub view ResultPanel(game: Game, outcome: Outcome) {
         {verdict(game, outcome)}
         if outcome == :won and play.rival is some(rival) {
           " "
-          <strong class="comparison">{rival.comparison(game.time)}</strong>
+          <strong class="comparison">{rival.comparison(game.time())}</strong>
         }
         <BestTime offer={game.offer.value}/>
       </p>

@@ -47,9 +47,9 @@ pub fn Rival.position(self, seconds: F64) -> Point {
 }
 
 pub fn Rival.comparison(self, players: Time) -> Text {
-  claim if players == @recording.game.time { result == "A dead heat." }
+  claim if players == @recording.game.time() { result == "A dead heat." }
 
-  lead = @recording.game.time.tenths() - players.tenths()
+  lead = @recording.game.time().tenths() - players.tenths()
   gap = tenths_text(lead.abs())
   if lead > 0 {
     "You beat your {@owner.name} by {gap} seconds."

@@ -1,20 +1,12 @@
 // A tape has the moves of a run, in a form that's short enough for a link.
-import ./spark { Input, Steer, ticks_per_second }
+import ./spark { Input, Steer }
+import ./times { Time, beats_per_second, beats_per_tick }
 
 // What was done in one tick, and whether slow motion was on.
 pub data Move { input: Input, is_slow: Bool = false }
 
-// A beat is the time that a tick takes at full pace.
-pub fn beats_per_tick(is_slow: Bool) -> Int {
-  if is_slow { 2 } else { 1 }
-}
-
-pub fn seconds_per_tick(is_slow: Bool) -> F64 {
-  F64(beats_per_tick(is_slow)) / F64(ticks_per_second)
-}
-
 // A run of over five minutes isn't kept.
-pub const most_beats = 5 * 60 * ticks_per_second
+pub const most_beats = 5 * 60 * beats_per_second
 
 // A stretch goes on as it began, but doesn't jump or go back again. So a press or a release adds
 // one at most.
@@ -28,12 +20,15 @@ fn Stretch.moves(self) -> List<Move> { [@first] + List.filled(@later_ticks, @fir
 
 fn Stretch.beats(self) -> Int { (1 + @later_ticks) * beats_per_tick(@first.is_slow) }
 
-pub type Tape { stretches: List<Stretch> }
+// The time is how long the moves took, and is the only count of a run's length.
+pub type Tape { stretches: List<Stretch>, pub readonly time: Time = Time {} }
+  claim @time.beats == @stretches.sum(stretch => stretch.beats())
 
 pub fn Tape.new() -> Tape { Tape { stretches: [] } }
 
 pub fn Tape.add(edit self, move: Move) {
   claim @contents() == old @contents() + [move]
+  claim @time.beats == old @time.beats + beats_per_tick(move.is_slow)
 
   // Only a jump, going back, another arrow or the slow-motion switch adds a stretch, and just one.
   spec is_change = (old @contents()).last()?.held() != move
@@ -44,6 +39,8 @@ pub fn Tape.add(edit self, move: Move) {
   } else {
     @stretches.push(Stretch { first: move })
   }
+
+  @time.beats += beats_per_tick(move.is_slow)
 }
 
 pub fn Tape.moves(self) -> List<Move> {
@@ -58,8 +55,6 @@ pub spec fn Tape.contents(self) -> [Move] {
     stretch => [stretch.first] + range_list(0, stretch.later_ticks).map(_ => stretch.first.held())
   )
 }
-
-pub fn Tape.beats(self) -> Int { @stretches.sum(stretch => stretch.beats()) }
 
 // Links that were sent and runs that were stored depend on these.
 table letter_for(steer: Steer, jumps: Bool, is_slow: Bool, goes_back: Bool) -> u8 {
@@ -109,7 +104,7 @@ fn Move.from_letter(letter: u8) -> Move? {
 // Each stretch is a letter and its ticks, so "r30R77" runs on for 30, and then jumps and steers on.
 pub fn Tape.text(self) -> Text {
   // So five minutes with 400 changes take under 1,400 characters.
-  claim 100 * result.size <= 300 * @stretches.size + @beats()
+  claim 100 * result.size <= 300 * @stretches.size + @time.beats
 
   var text = ""
   for done, stretch in @stretches {
@@ -135,6 +130,6 @@ pub fn Tape.read(text: [u8]) -> Tape? {
     at = end
   }
 
-  tape = Tape { stretches }
-  if tape.beats() <= most_beats { tape } else { none }
+  beats = stretches.sum(stretch => stretch.beats())
+  if beats <= most_beats { Tape { stretches, time: Time { beats } } } else { none }
 }

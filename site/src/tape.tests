@@ -9,7 +9,7 @@ test "a tape's text has a letter and a count for each stretch" {
   jump = Move { input: Input { steer: :forward, jumps: true } }
   slow_stop = Move { input: Input {}, is_slow: true }
   tape = tape_of(List.filled(30, run_on) + [jump, jump, run_on] + List.filled(4, slow_stop))
-  expect tape.text() == "r30R1R2b4" and tape.beats() == 41
+  expect tape.text() == "r30R1R2b4" and tape.time.beats == 41
 }
 
 test "going back takes one stretch, in which the arrow stays held" {
@@ -39,7 +39,7 @@ test "text that isn't a tape is refused" {
 
 test "a tape is read if it's five minutes long, and not a tick longer" {
   (longest, too_long) = each(("r18000", "r18001"), ("c9000", "c9000r1"), ("l1s17999", "l2s17999"))
-  expect Tape.read(longest)?.beats() == 18000 and Tape.read(too_long) is none
+  expect Tape.read(longest)?.time.beats == 18000 and Tape.read(too_long) is none
 }
 
 test "five minutes with 400 changes take 1,358 characters at worst" {
