@@ -22,12 +22,14 @@ pub type Situation =
   | touched_needed
   | skipped_spare
 
-// The trail has the spark's latest positions, with the newest first.
+// The trail has the spark's latest positions, with the newest first. `went_back` says whether the
+// latest tick took the spark back for a run-up.
 pub type Game {
   pub readonly offer: Frozen<Offer>,
   pub readonly run: Run,
   pub readonly ticks: Int = 0,
   pub readonly trail: List<Point>,
+  pub readonly went_back: Bool = false,
   pub readonly tape: Tape = Tape(),
 }
   claim @run.lit.size == @offer.course.sign.letters.size
@@ -73,24 +75,28 @@ pub fn Game.advance(edit self, move: Move) {
   // No move, not even going back, takes time off the clock.
   claim @time().beats >= old @time().beats
 
-  // Until the first move has been made, there's no going back.
-  input = if @ticks == 0 { Input { ..move.input, goes_back: false } } else { move.input }
-  if @run.is_over() or (@ticks == 0 and input == Input {}) { return }
-
-  goes_back = @goes_back(input)
+  input = @accepted(move.input) else return
+  @went_back = @run.spark.way_back(input) is not none
   @run.step(input, @offer.course)
   @ticks += 1
   @tape.add(Move { ..move, input })
-  @trail.insert(0, @run.spark.position(@offer.course))
-  @trail.truncate(trail_ticks)
 
   // The spark doesn't pass through anything on its way back, so it leaves no streak.
-  if goes_back { @trail.fill(@run.spark.position(@offer.course)) }
+  position = @run.spark.position(@offer.course)
+  if @went_back {
+    @trail.fill(position)
+  } else {
+    @trail.insert(0, position)
+    @trail.truncate(trail_ticks)
+  }
 }
 
-// Says whether this input would take the spark back, if it came next.
-pub fn Game.goes_back(self, input: Input) -> Bool {
-  @ticks > 0 and @run.spark.way_back(input) is not none
+// Returns as much of an input as counts. A game waits for its first move, which can't go back.
+fn Game.accepted(self, input: Input) -> Input? {
+  if @run.is_over() { return none }
+  if @ticks > 0 { return input }
+  first = Input { ..input, goes_back: false }
+  if first == Input {} { none } else { first }
 }
 
 pub fn Game.time(self) -> Time { @tape.time }

@@ -34,6 +34,7 @@ test "going back takes a tick on the clock, and leaves no trail" {
   game = played(offer_of("Mam", "a"), inputs + [go_back], is_slow: is_slow)
   expect game.time().seconds().to_fixed(3) == time
   expect game.trail == List.filled(trail_ticks, Point { x: -290.0, y: -110.0 })
+  expect game.went_back and not played(game.offer, inputs + [go_back, run_on]).went_back
 }
 
 test "a spark that can't go back keeps its trail" {
@@ -41,7 +42,7 @@ test "a spark that can't go back keeps its trail" {
   inputs = offer.route[..120]
   game = played(offer, inputs + [go_back])
   expect game.run.spark is :flying(_) and game.run.lit == [false, true, true]
-  expect game.trail == played(offer, inputs + [Input {}]).trail
+  expect game.trail == played(offer, inputs + [Input {}]).trail and not game.went_back
 }
 
 // Its claim only covers the calls that return.

@@ -126,10 +126,9 @@ fn tick() {
   }
 
   before = playing.run.spark
-  goes_back = playing.goes_back(input)
   playing.advance(Move { input, is_slow: @is_slow })
   @game = playing
-  if goes_back { @camera_x = camera.cut_toward(playing.trail[0].x, @camera_x) }
+  if playing.went_back { @camera_x = camera.cut_toward(playing.trail[0].x, @camera_x) }
   sounds.follow(before, playing.run.spark)
   if driven_by == :player and playing.outcome() == :won {
     link = Link.of_win(playing)
