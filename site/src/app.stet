@@ -107,7 +107,7 @@ view Stage() {
   >
     if play.is_running and play.game is some(game) {
       if play.rival is some(rival) {
-        <RivalSparkle label={rival.owner.label} position={rival.position(play.drawn_seconds)}/>
+        <RivalSparkle label={rival.owner.label} position={rival.position(play.drawn_beats)}/>
       }
       if play.line is some(line) { <AimLine jump={line}/> }
       <Sparkle game={game} position={play.spark_position}/>
@@ -116,7 +116,7 @@ view Stage() {
   if play.is_running and play.rival is some(rival) {
     <RivalMarker
       label={rival.owner.label}
-      position={rival.position(play.drawn_seconds)}
+      position={rival.position(play.drawn_beats)}
       frame={@frame}
     />
   }

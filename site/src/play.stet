@@ -13,7 +13,7 @@ import ./recording { Recording }
 import ./rival { Owner, Rival }
 import ./sounds
 import ./tape { Move }
-import ./times { seconds_per_tick }
+import ./times { beats_per_second, beats_per_tick, seconds_per_tick }
 
 const zoom_seconds = 0.8
 const camera_stiffness = 3.0
@@ -31,7 +31,7 @@ pub live rival = if @driver == :player { @raced } else { none }
 pub var spark_position = Point {}
 
 // This is the time at which the spark was there, and the rival is drawn as it was then too.
-pub var drawn_seconds = 0.0
+pub var drawn_beats = 0.0
 
 // The camera trails the spark. Its zoom goes from 0, for the whole sign, to 1.
 pub var camera_x = 0.0
@@ -63,7 +63,7 @@ pub live line: Aim? = if @is_running
 pub fn start(offer: Frozen<Offer>, driven_by: Driver = :player) {
   fresh = Game(offer)
   @spark_position = fresh.trail[0]
-  @drawn_seconds = 0.0
+  @drawn_beats = 0.0
   if @zoom == 0.0 { @camera_x = @spark_position.x }
   @game = fresh
   @driver = driven_by
@@ -95,6 +95,13 @@ pub fn leave() {
 // A hidden tab gets no frames, so a long gap between two counts as a short one.
 fn seconds_between(last_frame: F64, frame: F64) -> F64 { min(frame - last_frame, 100.0) / 1000.0 }
 
+// Frames are timed in fractions, so one that falls on a tick can leave a crumb unspent. Counting
+// that would show a rival going back a frame early.
+fn beats_in(unspent: F64) -> F64 {
+  beats = unspent * F64(beats_per_second)
+  if beats < 1e-6 { 0.0 } else { beats }
+}
+
 task run_ticks {
   run while @is_running
 
@@ -111,7 +118,7 @@ task run_ticks {
 
     playing = @game else return
     @spark_position = playing.trail[1].toward(playing.trail[0], unspent / @tick_seconds)
-    @drawn_seconds = playing.time().seconds() - @tick_seconds + unspent
+    @drawn_beats = F64(playing.time().beats - beats_per_tick(@is_slow)) + beats_in(unspent)
     @camera_x += (@spark_position.x - @camera_x) * camera_stiffness * seconds
   }
 }

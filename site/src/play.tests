@@ -196,3 +196,9 @@ test "a fall is explained, and leaves nothing to send" {
   expect tab.count(css(".panel button")) == 3
   expect ["Start over", "Show me", "Change the sign"].all(label => tab.is_visible(label))
 }
+
+test "the crumb that six ticks leave of a tenth of a second doesn't move a rival on" {
+  var unspent = 0.1
+  for _ in 0..6 { unspent -= seconds_per_tick(false) }
+  expect unspent > 0.0 and beats_in(unspent) == 0.0 and beats_in(0.025) == 1.5
+}

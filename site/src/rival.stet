@@ -1,8 +1,7 @@
 // A rival is a run that's over. It only says where that run was, so it can't touch the player's.
+import ./game { Game }
 import ./point { Point }
 import ./recording { Recording }
-import ./run { Run }
-import ./spark { ticks_per_second }
 import ./times { Time, tenths_text }
 
 pub table Owner | label: Str {
@@ -10,40 +9,35 @@ pub table Owner | label: Str {
   best          | "Your best"
 }
 
-data Stride { from: Point, to: Point }
+// This is the spark's movement in one tick, and the beats of the clock at which it begins and ends.
+data Stride { from: Point, to: Point, begins: F64, ends: F64 }
 
-// The path has a stride for each beat of the clock.
 pub type Rival { pub readonly owner: Owner, pub readonly recording: Recording, path: List<Stride> }
 
+// The run is played again as a game, so the rival moves just as that game's spark was drawn.
 pub fn Rival.new(owner: Owner, recording: Recording) -> Rival {
-  course = recording.game.offer.course
-  var run = Run(course), path = List<Stride>()
+  var game = Game(recording.game.offer), path = List<Stride>()
   for move in recording.game.tape.moves() {
-    before = run.spark.position(course)
-    goes_back = run.spark.way_back(move.input) is not none
-    run.step(move.input, course)
-    to = run.spark.position(course)
-
-    // Like the player's spark, it goes back at once, and is never seen on the way.
-    from = if goes_back { to } else { before }
-    if move.is_slow {
-      halfway = from.toward(to, 0.5)
-      path.extend([Stride { from, to: halfway }, Stride { from: halfway, to }])
-    } else {
-      path.push(Stride { from, to })
-    }
+    begins = F64(game.time().beats)
+    game.advance(move)
+    path.push(Stride {
+      from: game.trail[1],
+      to: game.trail[0],
+      begins,
+      ends: F64(game.time().beats),
+    })
   }
 
   Rival { owner, recording, path }
 }
 
 // It waits on the first bracket until the clock starts, and stays on the star once it's there.
-pub fn Rival.position(self, seconds: F64) -> Point {
-  beats = (seconds * F64(ticks_per_second)).clamp(0.0, F64(@path.size))
+pub fn Rival.position(self, beats: F64) -> Point {
+  now = beats.clamp(0.0, F64(@recording.game.time().beats))
 
-  // On the beat itself it's at the end of the last stride, however the clock was rounded.
-  passed = (beats - 1e-6).floor().to_int_clamped(0, @path.size - 1)
-  @path[passed].from.toward(@path[passed].to, beats - F64(passed))
+  // Where two strides meet it's at the end of the first, since the second may begin further back.
+  stride = @path[@path.partition_point(earlier => earlier.ends < now)]
+  stride.from.toward(stride.to, (now - stride.begins) / (stride.ends - stride.begins))
 }
 
 pub fn Rival.comparison(self, players: Time) -> Text {

@@ -1,4 +1,3 @@
-import ./game { Game }
 import ./helpers { mam_query }
 import ./link { Link }
 
@@ -12,11 +11,11 @@ test "a rival is where its run was at each time, through its slow motion and its
   var game = Game(rival.recording.game.offer)
   expect rival.position(0.0) == game.trail[0]
   for move in rival.recording.game.tape.moves() {
-    before = game.time().seconds()
+    before = F64(game.time().beats)
     game.advance(move)
-    expect rival.position(game.time().seconds()).distance(game.trail[0]) < 0.001
+    expect rival.position(F64(game.time().beats)).distance(game.trail[0]) < 0.001
     halfway = game.trail[1].toward(game.trail[0], 0.5)
-    expect rival.position((before + game.time().seconds()) / 2.0).distance(halfway) < 0.001
+    expect rival.position((before + F64(game.time().beats)) / 2.0).distance(halfway) < 0.001
   }
 
   expect rival.position(1e6).distance(game.offer.course.star()) < 0.001

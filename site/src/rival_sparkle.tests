@@ -114,6 +114,16 @@ test "a win that went back sets the best time and the last sign, and is raced as
   }
 }
 
+test "in a frame that falls just as a rival goes back, it hasn't gone yet" {
+  set_time_limit(120s)
+  tab = race("name=mam&lit=010&says=a&run=r30R17f32R76R66R53")
+  tab.key_down("left")
+  while tab.texts(css("#clock")) != ["0.8"] { wait(50ms) }
+  expect position_of(tab, "#rival").y < -200.0
+  wait(100ms)
+  expect position_of(tab, "#rival").y == -110.0
+}
+
 test "a link from before going back keeps its time, and its rival runs on while the player goes back" {
   set_time_limit(120s)
   tab = open_link("name=mam&lit=010&says=a&run=l1s284r30R76R66R53")

@@ -21,7 +21,7 @@ pub fn Time.nearest(seconds: F64) -> Time? {
   Time { beats: try Size.of(beats) }
 }
 
-// This is for drawing and storing. A time is shown by `text`.
+// This is for storing. A time is shown by `text`.
 pub fn Time.seconds(self) -> F64 { F64(@beats) / F64(beats_per_second) }
 
 pub fn Time.tenths(self) -> Int {
