@@ -24,6 +24,7 @@ import ./sparkle { AimLine, Sparkle }
 claim before best_times.record(for_offer, time, recording) {
   any Game.outcome(judged) returned verdict {
     verdict == :won
+      and ends_on_players_move(judged)
       and identical(judged.offer.value, for_offer)
       and judged.time() == time
       and if recording is some(run) { identical(run.game, judged) }
@@ -34,6 +35,7 @@ claim before best_times.record(for_offer, time, recording) {
 claim before last_sign.keep(link) {
   any Game.outcome(judged) returned verdict {
     verdict == :won
+      and ends_on_players_move(judged)
       and identical(link.card.sign, judged.offer.course.sign)
       and link.card.lit == judged.run.lit
       and link.card.message == judged.offer.word
@@ -41,9 +43,13 @@ claim before last_sign.keep(link) {
   }
 }
 
-// Neither is kept in a tick whose move didn't come from the player's own controls.
-claim before best_times.record(_, _, _) { controls.take_input called }
-claim before last_sign.keep(_) { controls.take_input called }
+// In both cases, the winning move is one that the player's controls gave. This says nothing of the
+// game's earlier moves.
+spec fn ends_on_players_move(won: Game) -> Bool {
+  any Game.advance(played, move) returned _ {
+    identical(played, won) and any controls.take_input() returned input { move.input == input }
+  }
+}
 
 const config = site.Config { base: "./" }
 

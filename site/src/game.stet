@@ -27,7 +27,7 @@ pub type Situation =
 pub type Game {
   pub readonly offer: Frozen<Offer>,
   pub readonly run: Run,
-  pub readonly ticks: Int = 0,
+  pub readonly ticks: Size = 0,
   pub readonly trail: List<Point>,
   pub readonly went_back: Bool = false,
   pub readonly tape: Tape = Tape(),

@@ -12,6 +12,7 @@ import ./point { Point }
 import ./recording { Recording }
 import ./rival { Owner, Rival }
 import ./sounds
+import ./spark { Input, Spark }
 import ./tape { Move }
 import ./times { beats_per_second, beats_per_tick, seconds_per_tick }
 
@@ -126,24 +127,39 @@ task run_ticks {
 fn tick() {
   var playing = @game else return
   driven_by = @driver
-  input = match driven_by {
+  before = playing.run.spark
+  playing.advance(Move { input: next_input(playing, driven_by), is_slow: @is_slow })
+  @game = playing
+  follow_spark(before, playing)
+  if playing.run.is_over() { finish(playing, driven_by) }
+}
+
+fn next_input(playing: Game, driven_by: Driver) -> Input {
+  match driven_by {
     :player => controls.take_input()
     :page => playing.next_in_route() else panic("a route lasts until the star")
     :friend(moves) => moves[playing.ticks].input
   }
+}
 
-  before = playing.run.spark
-  playing.advance(Move { input, is_slow: @is_slow })
-  @game = playing
+// The camera and the sounds answer to what the spark has just done.
+fn follow_spark(before: Spark, playing: Game) {
   if playing.went_back { @camera_x = camera.cut_toward(playing.trail[0].x, @camera_x) }
   sounds.follow(before, playing.run.spark)
-  if driven_by == :player and playing.outcome() == :won {
-    link = Link.of_win(playing)
-    best_times.record(playing.offer.value, playing.time(), link.recording)
-    last_sign.keep(link)
-  }
+}
 
-  if @is_watching and not @is_running { leave() }
+fn finish(ended: Game, driven_by: Driver) {
+  match driven_by {
+    :player => if ended.outcome() == :won { save_win(ended) }
+    :page => {}
+    :friend(_) => leave()
+  }
+}
+
+fn save_win(won: Game) {
+  link = Link.of_win(won)
+  best_times.record(won.offer.value, won.time(), link.recording)
+  last_sign.keep(link)
 }
 
 task zoom_camera {
