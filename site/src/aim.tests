@@ -5,6 +5,7 @@ import ./game { Game }
 import ./jumps { find_jump }
 import ./offer { Offer }
 import ./run { replay }
+import ./samples { offer_of }
 import ./sign { Sign }
 import ./tape { Move }
 
@@ -122,7 +123,7 @@ test "wherever a player wanders, a jump on green that's steered as shown follows
     ("Lost Dunes Motel", "lotus"),
   )
 
-  offer = Frozen.of(Offer.find(Sign(name), word))
+  offer = offer_of(name, word)
   var dice = random.new(7), drops = 0
   for _ in 0..2 {
     var on_route = Game(offer)

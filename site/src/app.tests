@@ -1,14 +1,11 @@
 import test_tabs { BrowserTab, css, wait }
-import ./game { Game }
 import ./helpers {
   expect_to_fit_phone, first_brackets_left_end, jump_past, open_motel, play_tape, spark_at,
   start_game, status, wait_for_tick,
 }
 import ./link { Link }
-import ./offer { Offer }
 import ./point { Point }
-import ./sign { Sign }
-import ./tape { Move }
+import ./samples { as_moves, offer_of, played }
 
 with test_tabs
 
@@ -102,13 +99,6 @@ test "the widest name and message fit on every screen of a small phone" {
   expect tab.is_visible("Try this sign") and not tab.overflows_horizontally(css("html"))
 }
 
-fn won_game(name: Str, word: Str) -> Game {
-  found = Frozen.of(Offer.find(Sign(name), word))
-  var game = Game(found)
-  for input in found.route { game.advance(Move { input }) }
-  game
-}
-
 test "the fullest menu and a friend's sign fit on a phone, with the heading clear of the sign" {
   set_time_limit(120s)
   (name, word) = each(
@@ -117,7 +107,8 @@ test "the fullest menu and a friend's sign fit on a phone, with the heading clea
     ("Planets!", "pet"),
     ("Desert Palms Restaurant, Motel & Spa", "desert palms rant mot"),
   )
-  game = won_game(name, word)
+  chosen = offer_of(name, word)
+  game = played(chosen, as_moves(chosen.route))
   key = "{game.offer.course.sign.name}/{word.replace(" ", "")}"
   tab = open_motel(name)
   tab.type("Your own message", word)

@@ -1,9 +1,6 @@
 import test_tabs { BrowserTab, css, wait }
-import ./helpers {
-  copied_query, jump_past, mam_query, mam_run, open_link, open_motel, play_tape, position_of,
-  start_game, status,
-}
-import ./sign { Sign }
+import ./helpers { copied_query, jump_past, open_motel, play_tape, start_game, status }
+import ./samples { mam_picture, mam_query, mam_route, mam_run, offer_of }
 
 with test_tabs
 
@@ -53,7 +50,7 @@ test "a fall that leaves the word can be shared, but sets no time" {
   expect status(tab) == "That's the word, but the spark fell. Reach the star to set a time."
 }
 
-fn key_for(name: Str, word: Str) -> Text { key_of(Offer.find(Sign(name), word)) }
+fn key_for(name: Str, word: Str) -> Text { key_of(offer_of(name, word).value) }
 
 test "two offers share a best time just when they share a course" {
   expect key_for("Mam", "am") == key_for("mam", "a m")
@@ -112,7 +109,7 @@ test "a best run from before going back can still be raced" {
 
 test "the page's own moves show the page's own time" {
   tab = start_game("Mam", "a")
-  play_tape(tab, "r30R76R66R53")
+  play_tape(tab, mam_route)
   expect status(tab)
     == "You burned it out in 3.8 seconds. The page takes 3.8. Your best is 3.8 seconds."
 }
@@ -125,7 +122,7 @@ test "a best time that was stored a hair short is shown, raced and tied as the t
   stored = tab.stored(:local, "best-times")
   expect status(tab).ends_with("Your best is 3.8 seconds.")
   tab.click("Race your best")
-  play_tape(tab, "r30R76R66R53")
+  play_tape(tab, mam_route)
   expect status(tab).ends_with("A dead heat. Your best is 3.8 seconds.")
   expect tab.stored(:local, "best-times") == stored
 }
@@ -152,21 +149,18 @@ test "a win of over five minutes sets its time and its sign, but its run isn't k
   tab = start_game("Mam", "a")
   play_tape(tab, "l1b8999")
   tab.click("Slow motion")
-  play_tape(tab, "s376r30R76R66R53")
+  play_tape(tab, "s376{mam_route}")
   expect status(tab).ends_with("Your best is 310.0 seconds.")
-  expect copied_query(tab) == "name=mam&lit=010&says=a"
-    and tab.screen().contains("only the picture")
+  expect copied_query(tab) == mam_picture and tab.screen().contains("only the picture")
 
   tab.reload()
   expect status(tab).ends_with("310.0 seconds.") and not tab.is_visible("Race your best")
   tab.click("Your last sign")
-  expect copied_query(tab) == "name=mam&lit=010&says=a"
-    and tab.screen().contains("only the picture")
+  expect copied_query(tab) == mam_picture and tab.screen().contains("only the picture")
 }
 
 fn seconds_of(run: Str) -> F64 {
-  Recording.read(run, Frozen.of(Offer.find(Sign("Mam"), "a")))?.game.time().seconds()
-    else panic("no win")
+  Recording.read(run, offer_of("Mam", "a"))?.game.time().seconds() else panic("no win")
 }
 
 test "a new best that won't fit in a link removes the older run" {

@@ -1,61 +1,51 @@
 import ./jumps { Goal, find_jump }
-import ./sign { Sign }
-
-fn offer_of(name: Str, word: Str) -> Frozen<Offer> { Frozen.of(Offer.find(Sign(name), word)) }
-
-fn played(offer: Frozen<Offer>, inputs: [Input], is_slow: Bool = false) -> Game {
-  var game = Game(offer)
-  for input in inputs { game.advance(Move { input, is_slow }) }
-  game
-}
+import ./samples { as_moves, go_back, moves_in, offer_of, played }
 
 test "the clock and the tape run from the first move until the star" {
   (is_slow, tick_beats) = each((false, 1), (true, 2))
   offer = offer_of("inn", "in")
   idle = List.filled(30, Input {})
-  game = played(offer, idle + offer.route + idle, is_slow: is_slow)
+  game = played(offer, as_moves(idle + offer.route + idle, is_slow: is_slow))
   expect game.outcome() == :won and game.left_to_burn() == 0
   expect game.tape.moves() == offer.route.map(input => Move { input, is_slow })
   expect game.time().beats == offer.route.size * tick_beats
 }
 
-const go_back = Input { goes_back: true }
-
 test "going back does nothing before the first move, or along with it" (input: Input) {
   offer = offer_of("inn", "in")
-  expect played(offer, [go_back, Input { ..input, goes_back: true }])
-    == played(offer, [Input { ..input, goes_back: false }])
+  expect played(offer, as_moves([go_back, Input { ..input, goes_back: true }]))
+    == played(offer, as_moves([Input { ..input, goes_back: false }]))
 }
 
 test "going back takes a tick on the clock, and leaves no trail" {
   (is_slow, time) = each((false, "0.850"), (true, "1.700"))
   run_on = Input { steer: :forward }
   inputs = List.filled(30, run_on) + [Input { jumps: each(false, true) }] + List.filled(19, run_on)
-  game = played(offer_of("Mam", "a"), inputs + [go_back], is_slow: is_slow)
+  game = played(offer_of("Mam", "a"), as_moves(inputs + [go_back], is_slow: is_slow))
   expect game.time().seconds().to_fixed(3) == time
   expect game.trail == List.filled(trail_ticks, Point { x: -290.0, y: -110.0 })
-  expect game.went_back and not played(game.offer, inputs + [go_back, run_on]).went_back
+  expect game.went_back and not played(game.offer, as_moves(inputs + [go_back, run_on])).went_back
 }
 
 test "a spark that can't go back keeps its trail" {
   offer = offer_of("Mam", "a")
   inputs = offer.route[..120]
-  game = played(offer, inputs + [go_back])
+  game = played(offer, as_moves(inputs + [go_back]))
   expect game.run.spark is :flying(_) and game.run.lit == [false, true, true]
-  expect game.trail == played(offer, inputs + [Input {}]).trail and not game.went_back
+  expect game.trail == played(offer, as_moves(inputs + [Input {}])).trail and not game.went_back
 }
 
 // Its claim only covers the calls that return.
 expect route_wins(offer_of("Golden Horse Motel", "go home"), true)
 
 // Finds jumps from the start to each goal in turn.
-fn hops(offer: Frozen<Offer>, goals: [Goal]) -> List<Input> {
-  var inputs = List<Input>()
+fn hops(offer: Frozen<Offer>, goals: [Goal]) -> List<Move> {
+  var moves = List<Move>()
   for goal in goals {
-    inputs += find_jump(played(offer, inputs).run, goal, offer.course) else panic("no jump")
+    moves += as_moves(find_jump(played(offer, moves).run, goal, offer.course) else panic("no jump"))
   }
 
-  inputs
+  moves
 }
 
 const first = Goal.foothold(:letter(0))
@@ -71,8 +61,7 @@ test "the survivors are judged by what they spell" {
 
 test "a fall after the last spare letter still spells the word" {
   offer = offer_of("o e", "e")
-  inputs = hops(offer, [first]) + List.filled(30, Input {}) + [Input { jumps: true }]
-  expect played(offer, inputs + List.filled(120, Input {})).outcome() == :spelled_but_fell
+  expect played(offer, hops(offer, [first]) + moves_in("s30S121")).outcome() == :spelled_but_fell
 }
 
 test "the game knows when to run on, when to jump, and when a letter was missed" {

@@ -1,7 +1,9 @@
-import test_tabs { BrowserTab, css, open_tab, role, wait }
+// Helpers for the tests that open the page. Those that need no page are in samples.tests.
+import test_tabs { BrowserTab, css, open_tab, wait }
 import ./point { Point }
+import ./samples { moves_in }
 import ./spark { Input, Steer }
-import ./tape { Move, Tape }
+import ./tape { Move }
 
 // The sound is turned off, since it would move every test to Chromium.
 pub fn open_motel(name: Str) -> BrowserTab {
@@ -70,23 +72,6 @@ pub fn jump_past(tab: BrowserTab, x: F64) {
   wait(1500ms)
 }
 
-// Returns a tape that wins "a" on "Mam". It taps ←, waits, and then takes 225 ticks to the star.
-pub fn mam_run(ticks: Int, slow_ticks: Int = 0) -> Text {
-  slow_wait = if slow_ticks == 0 { "" } else { "b{slow_ticks}" }
-  "l1{slow_wait}s{ticks - slow_ticks - 226}r30R76R66R53"
-}
-
-// This jumps from the first bracket, goes back at tick 51, waits, and wins "a" on "Mam" in 10
-// seconds.
-pub const going_back_run = "r30R20e324r31R76R66R53"
-
-// This burns the pink m and the a, and jumps over the blue m, in 4.3 seconds.
-pub const stand_in_query = "name=mam&lit=001&says=m&run=r49R47s15r83R62"
-
-pub fn mam_query(ticks: Int, slow_ticks: Int = 0) -> Text {
-  "name=mam&lit=010&says=a&run={mam_run(ticks, slow_ticks: slow_ticks)}"
-}
-
 // Opens a link in a browser other than the sender's.
 pub fn open_link(query: Str) -> BrowserTab {
   tab = open_tab("/?{query}", browser: "friend")
@@ -102,7 +87,7 @@ pub fn copied_query(tab: BrowserTab) -> Text {
 
 // Presses the keys and the switch of a tape, each on its very tick.
 pub fn play_tape(tab: BrowserTab, text: Str) {
-  moves = Tape.read(text)?.moves() else panic("that isn't a tape")
+  moves = moves_in(text)
   start = ticks_played(tab) else panic("no game is running")
   var steer = Steer.still, is_slow = false
   for i, move in moves {

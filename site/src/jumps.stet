@@ -49,7 +49,7 @@ pub fn find_arc(run: Run, goal: Goal, course: Course) -> List<Input>? {
   if goal.is_met(last.spark) { inputs } else { none }
 }
 
-fn holding(steer: Steer, ticks: Int) -> List<Input> { List.filled(ticks, Input { steer }) }
+pub fn holding(steer: Steer, ticks: Int) -> List<Input> { List.filled(ticks, Input { steer }) }
 
 // Lists the run as it is at each tick, until the spark stops at the end of its rail or leaves it.
 pub fn ride_to_end(start: Run, steer: Steer, course: Course) -> List<Run> {

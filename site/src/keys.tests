@@ -4,6 +4,7 @@ import ./helpers {
   tubes, wait_for_tick,
 }
 import ./point { Point }
+import ./samples { mam_route, mam_with }
 
 with test_tabs
 
@@ -111,8 +112,8 @@ test "↓ changes nothing after a fall, during the page's run, or in the turn af
   expect status(tab).starts_with("The page took 3.8 seconds.")
   wait(1s)
   tab.click("My turn")
-  play_tape(tab, "r30R76R66R53")
-  expect copied_query(tab).ends_with("&run=r30R76R66R53")
+  play_tape(tab, mam_route)
+  expect copied_query(tab) == mam_with(mam_route)
 }
 
 test "↓ with the first move is left out of the run that's sent and stored" {

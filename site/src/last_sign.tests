@@ -1,12 +1,9 @@
 import test_tabs { BrowserTab, css, open_tab, wait }
-import ./helpers {
-  all_stored, copied_query, jump_past, mam_query, mam_run, open_motel, play_tape, start_game,
-  status, tubes,
-}
+import ./helpers { all_stored, copied_query, jump_past, open_motel, start_game, status, tubes }
+import ./samples { mam_picture, mam_query, mam_run }
 
 with test_tabs
 
-const mam = "name=mam&lit=010&says=a"
 const friends_link = "/?name=golden+horse+motel&lit=1000001101000100&says=ghost"
 
 fn win_a_from_mam(tab: BrowserTab) {
@@ -54,7 +51,7 @@ test "a won sign outlasts a fall, the page's own win and a reload" {
   expect tubes(tab, "") == "mam" and tubes(tab, ".lit") == "a"
   expect tab.is_visible("The sign says “a”") and tab.count(css(".finished .star.lit")) == 1
   tab.click("Copy link")
-  expect tab.copied() == link and link?.cut('?').1?.cut_text("&run=").0 == mam
+  expect tab.copied() == link and link?.cut('?').1?.cut_text("&run=").0 == mam_picture
   tab.click("Back to the menu")
   expect tab.value("Motel name") == "Motel"
 }
@@ -93,7 +90,7 @@ test "neither a wrong word nor a fall that leaves the right one is kept" {
 }
 
 test "the last sign can be saved, and the menu is then as it was left" {
-  tab = open_after_winning(mam)
+  tab = open_after_winning(mam_picture)
   tab.type("Your own message", "let?")
   as_left = tab.screen()
   tab.click("Your last sign")
@@ -107,7 +104,7 @@ test "the last sign can be saved, and the menu is then as it was left" {
 }
 
 test "looking at a friend's sign changes nothing that's remembered" {
-  tab = open_after_winning(mam)
+  tab = open_after_winning(mam_picture)
   before = all_stored(tab)
   tab.visit(friends_link)
   wait(1s)
@@ -126,7 +123,7 @@ test "looking at a friend's sign changes nothing that's remembered" {
 }
 
 test "a damaged sign isn't offered" {
-  tab = open_after_winning(mam)
+  tab = open_after_winning(mam_picture)
   tab.store(:local, "last-sign", each(`"name=mam&lit=110&says=a"`, `"name=ma`, "7"))
   tab.reload()
   expect tab.is_visible("Light the spark") and not tab.is_visible("Your last sign")
@@ -149,11 +146,11 @@ const only_picture =
 test "the last sign's link has its stored run, unless that's damaged, or from before runs were kept" {
   (run, sent, toast) = each<(Text?, Text, Text)>(
     (some("\"{mam_run(510)}\""), mam_query(510), copied),
-    (none, mam, copied),
-    (some("\"l1s284r30\""), mam, only_picture),
-    (some("\"l1s2"), mam, only_picture),
+    (none, mam_picture, copied),
+    (some("\"l1s284r30\""), mam_picture, only_picture),
+    (some("\"l1s2"), mam_picture, only_picture),
   )
-  tab = open_after_winning(mam)
+  tab = open_after_winning(mam_picture)
   tab.store(:local, "last-run", run)
   tab.reload()
   tab.click("Your last sign")

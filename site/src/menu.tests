@@ -1,5 +1,5 @@
 import test_tabs { css, open_blank_tab, open_tab, wait }
-import ./helpers { open_motel, start_game, status, tubes }
+import ./helpers { open_motel, start_game, tubes }
 
 with test_tabs
 

@@ -1,4 +1,4 @@
-import test_tabs { css, open_tab, role, wait }
+import test_tabs { css, open_tab, wait }
 import unicode
 import ./helpers { open_motel, status, tubes }
 

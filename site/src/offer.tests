@@ -3,9 +3,8 @@ import ./aim { aim }
 import ./dictionary { hidden_words }
 import ./jumps { Goal }
 import ./rail { reach }
+import ./samples { characters }
 import ./spark { air_drag }
-
-const characters = "abcdefghijklmnopqrstuvwxyz0123456789&'"
 
 expect Offer.find(Sign("motel"), "") fails Refusal.empty
 expect Offer.find(Sign("motel"), "let") fails Refusal.not_in_order

@@ -1,7 +1,8 @@
 import test_tabs { css, wait }
 import ./helpers {
-  copied_query, jump_past, mam_run, open_motel, play_tape, spark_at, start_game, status, tubes,
+  copied_query, jump_past, open_motel, play_tape, spark_at, start_game, status, tubes,
 }
+import ./samples { mam_run }
 
 with test_tabs
 

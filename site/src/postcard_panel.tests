@@ -1,8 +1,8 @@
 import test_tabs { BrowserTab, css, wait }
 import ./helpers {
-  all_stored, first_brackets_left_end, going_back_run, mam_query, open_link, spark_at,
-  stand_in_query, status, tubes, wait_for_tick,
+  all_stored, first_brackets_left_end, open_link, spark_at, status, tubes, wait_for_tick,
 }
+import ./samples { going_back_run, mam_query, mam_with, stand_in_query }
 
 with test_tabs
 
@@ -59,7 +59,7 @@ test "Esc or the button stops the watching, and no other key disturbs it" {
 
 test "a run that went back is watched as it was played, whenever the viewer presses ↓" {
   set_time_limit(120s)
-  tab = open_link("name=mam&lit=010&says=a&run={going_back_run}")
+  tab = open_link(mam_with(going_back_run))
   expect tab.is_visible("Your friend took 10.0 seconds.")
   tab.click("Watch the run")
   began = Clock.now()

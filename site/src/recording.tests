@@ -1,9 +1,6 @@
-import ./helpers { mam_run }
-import ./sign { Sign }
+import ./samples { go_back, mam_route_from_left_end, mam_run, moves_in, offer_of, played }
 import ./spark { Input }
 import ./tape { Move }
-
-fn offer_of(name: Str, word: Str) -> Frozen<Offer> { Frozen.of(Offer.find(Sign(name), word)) }
 
 test "a recording has the time that its moves take, in slow motion too" {
   (text, time) = each((mam_run(510), "8.5"), (mam_run(480, slow_ticks: 120), "10.0"))
@@ -48,8 +45,8 @@ test "a win reads back as the very same game, whatever came before going back" (
     game.advance(Move { input: Input { steer: move.input.steer, goes_back: true } })
   }
 
-  game.advance(Move { input: Input { goes_back: true } })
-  for move in Tape.read("r31R76R66R53")?.moves() else panic("it wasn't read") { game.advance(move) }
+  game.advance(Move { input: go_back })
+  for move in moves_in(mam_route_from_left_end) { game.advance(move) }
   expect game.outcome() == :won and Recording.read(game.tape.text(), offer)?.game == game
 }
 
@@ -60,8 +57,7 @@ test "a run that reaches the star with another word is refused" {
 
 test "a win of five minutes is kept, and a longer one isn't" {
   (pause, is_kept) = each((0, true), (1, false))
-  moves = Tape.read(mam_run(18000))?.moves() else panic("it wasn't read")
-  var game = Game(offer_of("Mam", "a"))
-  for move in moves[..1 + pause] + moves[1..] { game.advance(move) }
+  moves = moves_in(mam_run(18000))
+  game = played(offer_of("Mam", "a"), moves[..1 + pause] + moves[1..])
   expect game.outcome() == :won and (Recording.of(game) is not none) == is_kept
 }

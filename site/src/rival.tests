@@ -1,5 +1,5 @@
-import ./helpers { mam_query }
 import ./link { Link }
+import ./samples { mam_query, mam_with }
 
 fn rival_from(query: Str, owner: Owner = :friend) -> Rival {
   Rival(owner, Link.from_query(query)?.recording else panic("the link has no run"))
@@ -7,7 +7,7 @@ fn rival_from(query: Str, owner: Owner = :friend) -> Rival {
 
 test "a rival is where its run was at each time, through its slow motion and its going back too" {
   run = each("r10c20C40r36R30c36C53", "r30R20e9r30C20h1c9I32R76R20f20i26R53")
-  rival = rival_from("name=mam&lit=010&says=a&run={run}")
+  rival = rival_from(mam_with(run))
   var game = Game(rival.recording.game.offer)
   expect rival.position(0.0) == game.trail[0]
   for move in rival.recording.game.tape.moves() {

@@ -1,8 +1,10 @@
 import test_tabs { BrowserTab, becomes_true, css, role, wait }
 import ./helpers {
-  copied_query, expect_to_fit_phone, first_brackets_left_end, going_back_run, jump_past, mam_query,
-  mam_run, open_link, play_tape, position_of, spark_at, stand_in_query, start_game, status, tubes,
-  wait_for_tick,
+  copied_query, expect_to_fit_phone, first_brackets_left_end, jump_past, open_link, play_tape,
+  position_of, spark_at, start_game, status, tubes, wait_for_tick,
+}
+import ./samples {
+  going_back_run, mam_query, mam_route, mam_route_from_left_end, mam_run, mam_with, stand_in_query,
 }
 
 with test_tabs
@@ -44,14 +46,14 @@ test "the rival waits for the first move, and each win is compared with the same
 
 test "runs of the same time tie, with or without slow motion, and a tick less can show" {
   set_time_limit(240s)
-  (plain, slowed) = ("l1s281r30R76R66R53", "l1b60s161r30R76R66R53")
+  (plain, slowed) = (mam_run(507), mam_run(447, slow_ticks: 60))
   (friends, time, own, expected) = each(
     (plain, "8.5", slowed, "A dead heat."),
     (slowed, "8.5", plain, "A dead heat."),
-    ("l1s280r30R76R66R53", "8.4", plain, "Your friend was 0.1 seconds quicker."),
-    ("l1s280r30R76R66R53", "8.4", slowed, "Your friend was 0.1 seconds quicker."),
+    (mam_run(506), "8.4", plain, "Your friend was 0.1 seconds quicker."),
+    (mam_run(506), "8.4", slowed, "Your friend was 0.1 seconds quicker."),
   )
-  tab = open_link("name=mam&lit=010&says=a&run={friends}")
+  tab = open_link(mam_with(friends))
   expect tab.is_visible("Your friend took {time} seconds.")
   tab.click("Race it")
   play_tape(tab, own)
@@ -67,7 +69,7 @@ test "a rival that finishes burns nothing and wins nothing, and the player's win
   expect tab.texts(css(".score dd")) == ["a", "2", "10.0"] and tab.count(css(".star.lit")) == 0
   expect tab.stored_keys(:local) == ["menu", "sound"]
 
-  play_tape(tab, "s375r30R76R66R53")
+  play_tape(tab, "s375{mam_route}")
   expect status(tab).ends_with("Your best is 20.0 seconds.")
     and copied_query(tab) == mam_query(1200)
 }
@@ -92,7 +94,7 @@ fn clock_when_rival_reaches_star(tab: BrowserTab, tick: Int) -> Text {
 
 test "a win that went back sets the best time and the last sign, and is raced as it was played" {
   set_time_limit(240s)
-  sent = "name=mam&lit=010&says=a&run={going_back_run}"
+  sent = mam_with(going_back_run)
   tab = start_game("Mam", "a")
   play_tape(tab, going_back_run)
   expect status(tab).ends_with("Your best is 10.0 seconds.") and copied_query(tab) == sent
@@ -116,7 +118,7 @@ test "a win that went back sets the best time and the last sign, and is raced as
 
 test "in a frame that falls just as a rival goes back, it hasn't gone yet" {
   set_time_limit(120s)
-  tab = race("name=mam&lit=010&says=a&run=r30R17f32R76R66R53")
+  tab = race(mam_with("r30R17f1{mam_route_from_left_end}"))
   tab.key_down("left")
   while tab.texts(css("#clock")) != ["0.8"] { wait(50ms) }
   expect position_of(tab, "#rival").y < -200.0

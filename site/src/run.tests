@@ -1,13 +1,13 @@
 import ./course { Foothold, bracket }
+import ./jumps { holding }
 import ./point { Point }
+import ./samples { go_back }
 import ./sign { Sign }
 import ./spark { Steer }
 
-fn hold(steer: Steer, ticks: Int) -> List<Input> { List.filled(ticks, Input { steer }) }
-
 // This runs along the first bracket, jumps, and drops onto the first letter.
 fn onto_first_letter() -> List<Input> {
-  hold(:forward, 40) + [Input { jumps: true }] + hold(:forward, 35) + hold(:still, 60)
+  holding(:forward, 40) + [Input { jumps: true }] + holding(:forward, 35) + holding(:still, 60)
 }
 
 test "a letter stays lit under the spark, and goes dark when it jumps" {
@@ -19,23 +19,21 @@ test "a letter stays lit under the spark, and goes dark when it jumps" {
 }
 
 test "jumping straight up from a letter ends in a fall through it" {
-  inputs = onto_first_letter() + [Input { jumps: true }] + hold(:still, 120)
+  inputs = onto_first_letter() + [Input { jumps: true }] + holding(:still, 120)
   expect replay(Course(Sign("m"), []), inputs).spark is :fallen(_)
 }
 
 test "running through a word burns every letter but the one underfoot" {
-  run = replay(Course(Sign("mot"), []), onto_first_letter() + hold(:forward, 600))
+  run = replay(Course(Sign("mot"), []), onto_first_letter() + holding(:forward, 600))
   expect run.spark.letter() == 2 and run.lit == [false, false, true]
 }
 
 test "however the keys are mashed, every jump comes down" (presses: List<(Input, u8)>) {
   course = Course(Sign("it's 66"), [1, 4])
   var inputs = onto_first_letter()
-  for (input, ticks) in presses { inputs += [input] + hold(input.steer, ticks) }
-  expect replay(course, inputs + hold(:still, 180)).spark is not :flying(_)
+  for (input, ticks) in presses { inputs += [input] + holding(input.steer, ticks) }
+  expect replay(course, inputs + holding(:still, 180)).spark is not :flying(_)
 }
-
-const go_back = Input { goes_back: true }
 
 fn is_at_rest_at_start(run: Run, foothold: Foothold) -> Bool {
   run.spark is :riding(ride)
@@ -48,7 +46,7 @@ test "going back along a tube burns nothing, whatever else is pressed" (steer: S
   course = Course(Sign("mot"), [])
   var run = replay(course, onto_first_letter())
   while run.spark.letter() == 0 { run.step(Input { steer: :forward }, course) }
-  for input in hold(:forward, 20) + [Input { steer, jumps, goes_back: true }] {
+  for input in holding(:forward, 20) + [Input { steer, jumps, goes_back: true }] {
     run.step(input, course)
   }
 
@@ -58,10 +56,10 @@ test "going back along a tube burns nothing, whatever else is pressed" (steer: S
 test "in the air, the spark goes back to the bracket that it jumped from" {
   var course = Course(Sign("mmm"), [0, 1, 2])
   course.brackets.push(bracket(Point { x: 0.0, y: -150.0 }, 120.0))
-  jump = [Input { jumps: true }] + hold(:forward, 20)
-  expect is_at_rest_at_start(replay(course, hold(:forward, 30) + jump + [go_back]), :bracket(0))
+  jump = [Input { jumps: true }] + holding(:forward, 20)
+  expect is_at_rest_at_start(replay(course, holding(:forward, 30) + jump + [go_back]), :bracket(0))
 
-  onto_second = hold(:forward, 30) + jump + hold(:forward, 15) + hold(:still, 60)
+  onto_second = holding(:forward, 30) + jump + holding(:forward, 15) + holding(:still, 60)
   run = replay(course, onto_second + jump + [go_back])
   expect is_at_rest_at_start(run, :bracket(1)) and run.lit == [true, true, true]
 }
@@ -71,5 +69,5 @@ test "after a jump from a tube, going back changes nothing, since that letter is
   jump = onto_first_letter() + [Input { jumps: true }]
   ticks = each(1, 20, 120)
   run = replay(course, jump + List.filled(ticks, go_back))
-  expect run == replay(course, jump + hold(:still, ticks)) and run.lit == [false]
+  expect run == replay(course, jump + holding(:still, ticks)) and run.lit == [false]
 }

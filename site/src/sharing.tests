@@ -1,8 +1,8 @@
 import test_tabs { BrowserTab, css, open_tab, wait }
 import ./helpers {
-  copied_query, jump_past, mam_query, mam_run, open_link, open_motel, play_tape, stand_in_query,
-  start_game, status, tubes,
+  copied_query, jump_past, open_link, open_motel, play_tape, start_game, status, tubes,
 }
+import ./samples { mam_picture, mam_query, mam_route, mam_with, stand_in_query }
 
 with test_tabs
 
@@ -98,7 +98,7 @@ test "a link whose run is damaged shows its picture and a notice, and an old lin
   whole = mam_query(510)
   (sent, word, has_notice) = each(
     (whole.replace("lit=010", "lit=110"), "ma", true),
-    (whole.replace("R76R66R53", ""), "a", true),
+    (whole.replace(mam_route, "r30"), "a", true),
     ("name=mam&lit=010&says=a", "a", false),
   )
   tab = open_link(sent)
@@ -113,11 +113,10 @@ test "a lost run's link is its picture, and copying it makes no fuss" {
   expect tab.is_visible("The link is copied. Send it to a friend.")
 }
 
-const picture = "name=mam&lit=010&says=a"
-const with_run = "{picture}&run=r30R76R66R53"
+const with_run = mam_with(mam_route)
 
 test "a backtick or a backslash at the end of a link costs its run, and not its picture" {
-  (link, stray) = (each(picture, with_run), each("`", "\\"))
+  (link, stray) = (each<Text>(mam_picture, with_run), each("`", "\\"))
   tab = open_link("{link}{stray}")
   expect tubes(tab, ".lit") == "a" and tab.is_visible("The sign says “a”")
   expect tab.is_visible(notice) == (link == with_run) and tab.count(css(".toast")) == 0
@@ -150,7 +149,7 @@ test "nothing after a #, or in a parameter that the page doesn't use, changes wh
     expect shown_at(tab, "x={unused}&{with_run}&y={unused}#{odd}run=x&name=x{odd}") == plain
   }
 
-  expect shown_at(tab, "{picture}#&run=r30R76R66R53") == shown_at(tab, picture)
+  expect shown_at(tab, "{mam_picture}#&run={mam_route}") == shown_at(tab, mam_picture)
   tab.visit("/#?{with_run}")
   expect tab.is_visible("Light the spark") and not tab.screen().contains("damaged")
 }

@@ -1,7 +1,6 @@
 import unicode
+import ./samples { characters }
 import ./spelling { left_out }
-
-const characters = "abcdefghijklmnopqrstuvwxyz0123456789&'"
 
 test "a sign has a tube for each letter, and none for a space" {
   sign = Sign(" El  Rey! ")

@@ -1,7 +1,7 @@
 import math { tau }
+import ./samples { characters }
 import ./sign { Sign }
 
-const characters = "abcdefghijklmnopqrstuvwxyz0123456789&'"
 const forward = Input { steer: :forward }
 
 fn after(ticks: Int, start: Spark, input: Input, course: Course, lit: [Bool]) -> Spark {

@@ -1,5 +1,6 @@
 import test_tabs { css }
-import ./helpers { mam_query, open_link, open_motel, start_game, status, wait_for_tick }
+import ./helpers { open_link, open_motel, start_game, status, wait_for_tick }
+import ./samples { mam_query }
 
 test "a time is stored and read back exactly" (beats: u32) {
   expect Time.nearest(Time { beats }.seconds()) == Time { beats }
