@@ -135,13 +135,17 @@ pub fn all_stored(tab: BrowserTab) -> List<Text?> {
   tab.stored_keys(:local).map(key => tab.stored(:local, key))
 }
 
-// The window has to be 360 by 640.
-pub fn expect_to_fit_phone(tab: BrowserTab) {
-  expect tab.bounding_box(css("main")).height <= 640.0
+// The window has to be of this size already.
+pub fn expect_to_fit(tab: BrowserTab, width: Int, height: Int) {
+  expect tab.bounding_box(css("main")).height <= F64(height)
     and not tab.overflows_horizontally(css("html"))
   for box in tab.bounding_boxes(css("button")) {
-    expect box.x >= 0.0 and box.x + box.width <= 360.0 and box.y + box.height <= 640.0
+    expect box.x >= 0.0 and box.x + box.width <= F64(width) and box.y + box.height <= F64(height)
   }
+}
 
+// This is for an upright phone, where the heading also has to stay clear of the sign.
+pub fn expect_to_fit_phone(tab: BrowserTab) {
+  expect_to_fit(tab, 360, 640)
   expect not tab.bounding_box(css(".masthead")).overlaps(tab.bounding_box(css(".rim")))
 }

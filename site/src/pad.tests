@@ -1,7 +1,7 @@
 import test_tabs { BrowserTab, css, open_blank_tab, wait }
 import ./helpers {
-  expect_to_rest_at, first_brackets_left_end, jump_past, play_tape, spark_at, start_game, status,
-  wait_for_tick,
+  expect_to_fit, expect_to_rest_at, first_brackets_left_end, jump_past, play_tape, spark_at,
+  start_game, status, wait_for_tick,
 }
 import ./point { Point }
 
@@ -82,8 +82,7 @@ test "the sign and the controls fit on a phone, either way up" {
   (width, height) = each((360, 640), (740, 360))
   tab = start_game("Golden Horse Motel", "ghost")
   tab.resize(width, height)
-  expect not tab.overflows_horizontally(css("html"))
-  expect tab.bounding_box(css("main")).height <= F64(height)
+  expect_to_fit(tab, width, height)
 }
 
 test "the pad keeps its margin, and Jump's label stays on its button" {

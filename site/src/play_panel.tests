@@ -1,6 +1,6 @@
 import random
 import test_tabs { BrowserTab, css, wait }
-import ./helpers { open_link, play_tape, start_game, status, wait_for_tick }
+import ./helpers { expect_to_fit, open_link, play_tape, start_game, status, wait_for_tick }
 
 with test_tabs
 
@@ -37,14 +37,13 @@ test "whatever keys are pressed, the advice says to jump just while a jump's lin
 fn expect_score_to_fit_either_way_up(tab: BrowserTab) {
   for (width, height) in [(360, 640), (640, 360)] {
     tab.resize(width, height)
+    expect_to_fit(tab, width, height)
 
     // Two lines of a caption would be 33 pixels high, and of a number at least 42.
     for box in tab.bounding_boxes(css(".score dt")) { expect box.height < 20.0 }
     for box in tab.bounding_boxes(css("#to-burn, #clock")) { expect box.height < 35.0 }
-    expect not tab.overflows_horizontally(css("html, .score, .score *"))
-    expect tab.bounding_box(css("main")).height <= F64(height)
+    expect not tab.overflows_horizontally(css(".score, .score *"))
     for box in tab.bounding_boxes(css("button")) {
-      expect box.x >= 0.0 and box.x + box.width <= F64(width) and box.y + box.height <= F64(height)
       expect not box.overlaps(tab.bounding_box(css(".score")))
     }
   }
