@@ -79,6 +79,15 @@ pub fn open_link(query: Str) -> BrowserTab {
   tab
 }
 
+// Opens a link on a phone, and starts to race it.
+pub fn start_race(query: Str) -> BrowserTab {
+  tab = open_link(query)
+  tab.resize(360, 640)
+  tab.set_frame_rate(10)
+  tab.click("Race it")
+  tab
+}
+
 pub fn copied_query(tab: BrowserTab) -> Text {
   wait(1s)
   tab.click("Copy link")

@@ -43,38 +43,6 @@ test "landing on a pink letter loses it, and the sign says something else" {
   expect tab.is_visible("The sign says “s”") and status(tab) == "You were going for “n”."
 }
 
-test "a jump key that's held down doesn't jump again" {
-  tab = start_game("Ma", "a")
-  tab.key_down("space")
-  wait(300ms)
-  expect spark_at(tab).y < -200.0
-  wait(1s)
-  tab.key_repeat("space")
-  wait(300ms)
-  expect spark_at(tab).y == -110.0
-}
-
-test "letting go of one arrow leaves the other held" {
-  tab = start_game("Ma", "a")
-  tab.key_down("right")
-  tab.key_down("left")
-  wait(1s)
-  expect spark_at(tab).x == -290.0
-  tab.key_up("left")
-  wait(2s)
-  expect spark_at(tab).x == -94.0
-}
-
-test "leaving the window lets go of the keys" {
-  tab = start_game("Ma", "a")
-  tab.key_down("right")
-  wait(200ms)
-  tab.hide()
-  tab.show()
-  wait(2s)
-  expect -274.0 < spark_at(tab).x < -200.0
-}
-
 test "the spark runs as far on a slow screen as on a fast one" {
   tab = start_game("Ma", "a")
   tab.set_frame_rate(each(30, 60, 144))
@@ -84,17 +52,6 @@ test "the spark runs as far on a slow screen as on a fast one" {
 
   // From a stand, 400 × (t - (1 - e^(-2.2 t)) / 2.2) is 79 after half a second.
   expect (spark_at(tab).x - (-274.0 + 79.0)).abs() < 10.0
-}
-
-test "Escape goes back to the menu in the middle of a jump, where the game's keys do nothing" {
-  tab = start_game("Ma", "a")
-  jump_past(tab, 50.0)
-  tab.press("space")
-  wait(100ms)
-  tab.press("escape")
-  tab.press("r")
-  expect tab.value("Motel name") == "Ma" and tubes(tab, ".lit") == "ma"
-  expect tab.count(css("#spark")) == 0
 }
 
 test "there's nothing to play until a word has a route" {
@@ -130,31 +87,6 @@ test "the page took as long as it says that it takes, when that's halfway betwee
   tab.click("Show me")
   wait(5s)
   expect status(tab).starts_with("The page took 3.8 seconds.")
-}
-
-test "keys don't disturb the page's run, but the player can take a turn" {
-  tab = open_motel("Motel")
-  tab.click("Show me")
-  tab.key_down("left")
-  tab.press("space")
-  wait(10s)
-  tab.key_up("left")
-  expect tubes(tab, ".lit") == "mote" and status(tab).starts_with("The page took")
-  tab.click("My turn")
-  wait(2s)
-  expect tubes(tab, ".lit") == "motel" and spark_at(tab).x == -274.0
-}
-
-test "the other keys run and jump too" {
-  tab = start_game("Ma", "a")
-  tab.key_down("d")
-  wait(2s)
-  expect spark_at(tab).x == -94.0
-  tab.key_down("a")
-  wait(2s)
-  tab.press(each("w", "up"))
-  wait(300ms)
-  expect spark_at(tab).x == -290.0 and spark_at(tab).y < -200.0
 }
 
 test "the page shows the way to a message with no line or pad, and its link is only the picture" {

@@ -1,3 +1,4 @@
+// Watching the run that came in a friend's link.
 import test_tabs { BrowserTab, css, wait }
 import ./helpers {
   all_stored, first_brackets_left_end, open_link, spark_at, status, tubes, wait_for_tick,
