@@ -6,7 +6,13 @@ import ./rail { reach }
 import ./run { Run }
 import ./spark { Input, Spark, Steer }
 
-pub type Landing = safe | too_far | on_needed | nowhere
+// The style is the landing's name in scene.css, where it's green, amber, red or gray.
+pub table Landing | style: Str {
+  safe            | "safe"
+  too_far         | "too_far"
+  on_pink         | "on_needed"
+  nowhere         | "nowhere"
+}
 
 // The path begins at the spark, and has a point for each tick. If the arrow has to be let go on the
 // way, `let_go_after` is the number of ticks for which it's still held.
@@ -41,7 +47,7 @@ pub fn aim(from: Run, steer: Steer, course: Course) -> Aim {
   // On green, it doesn't fall or land on a pink letter. No other line asks to let go.
   claim if result.landing == :safe {
     end.spark is not :fallen(_)
-      and if end.spark.letter() is some(place) { course.needed.get(place) == false }
+      and if end.spark.letter() is some(place) { course.pink.get(place) == false }
   } else {
     result.let_go_after is none
   }
@@ -105,8 +111,8 @@ fn Trial.aim(self, from: Run, course: Course) -> Aim {
 // to left, so that a line keeps its goal while the spark flies past the nearer ones.
 fn next_goals(run: Run, course: Course) -> List<Goal> {
   var next = Goal.star
-  for place, is_needed in reverse course.needed {
-    if run.is_untouched(place) and not is_needed { next = :foothold(:letter(place)) }
+  for place, is_pink in reverse course.pink {
+    if run.is_untouched(place) and not is_pink { next = :foothold(:letter(place)) }
   }
 
   var on_the_way = List<Goal>()
@@ -126,11 +132,11 @@ fn gets_nowhere(from: Run, to: Run, course: Course) -> Bool {
   (some(before), :riding(after)) = (from.spark.last_ride(), to.spark) else return false
   is_earlier = Goal.foothold(after.foothold).x(course) < Goal.foothold(before.foothold).x(course)
   before.foothold == after.foothold
-    or (after.foothold is :bracket(_) and is_earlier and not from.has_skipped_spare(course))
+    or (after.foothold is :bracket(_) and is_earlier and not from.has_skipped_blue(course))
 }
 
 fn landing_of(run: Run, course: Course) -> Landing {
   if run.spark is :fallen(_) { return :nowhere }
-  if run.spark.letter() is some(place) and course.needed[place] { return :on_needed }
-  if run.has_skipped_spare(course) { :too_far } else { :safe }
+  if run.spark.letter() is some(place) and course.pink[place] { return :on_pink }
+  if run.has_skipped_blue(course) { :too_far } else { :safe }
 }

@@ -196,7 +196,7 @@ fn verdict_on(takeoff: Run, end: Run, course: Course) -> Verdict {
       letter.tube.bounds.right < x
     }
 
-    is_behind and takeoff.lit[place] and not course.needed[place]
+    is_behind and takeoff.lit[place] and not course.pink[place]
   }
 
   if not is_earlier {
@@ -226,7 +226,7 @@ test "however a jump is steered, its line is gray just when that landing would b
     for trial in 0..80 {
       // If the first pink letter is made blue, the route leaves one behind to go back for.
       var course = copy offer.course
-      if trial % 2 == 0 { course.needed[offer.places[0]] = false }
+      if trial % 2 == 0 { course.pink[offer.places[0]] = false }
 
       var run = replay(course, offer.route[..dice.below(offer.route.size)])
       for _ in 0..3 {

@@ -62,7 +62,7 @@ live course = @friends_link?.card.course()
   else @offer?.course
   else Course(menu.sign, [])
 
-live lit = @postcard?.lit else play.game?.run.lit else @course.needed.map(_ => true)
+live lit = @postcard?.lit else play.game?.run.lit else @course.pink.map(_ => true)
 live outcome = play.game?.outcome()
 
 // The browser's Back button can return to a friend's sign from a game, or from the last sign.

@@ -23,7 +23,7 @@ pub fn jump() { @wants_jump = true }
 pub fn go_back() { @wants_back = true }
 
 pub fn take_input() -> Input {
-  input = Input { steer: @steer, jumps: @wants_jump, goes_back: @wants_back }
+  input = Input { steer: @steer, jumps: @wants_jump, asks_to_go_back: @wants_back }
   @wants_jump = false
   @wants_back = false
   input

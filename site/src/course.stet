@@ -1,4 +1,4 @@
-// A course is a sign, the letters on it that have to survive, and the footholds around them.
+// A course is a sign, the colors of its letters, and the footholds around them.
 import ./point { Point }
 import ./rail { Rail }
 import ./sign { Sign }
@@ -11,12 +11,13 @@ pub const left_edge = -290.0
 // Each case has a position in the sign's letters, or in the course's brackets.
 pub type Foothold = letter(Int) | bracket(Int)
 
-// The spark starts on the first bracket.
-pub data Course { sign: Sign, needed: List<Bool>, brackets: List<Rail> }
+// A pink letter has to survive, and the rest are blue and have to be burned. The spark starts on the
+// first bracket.
+pub data Course { sign: Sign, pink: List<Bool>, brackets: List<Rail> }
 
-pub fn Course.new(take sign: Sign, needed_places: [Int]) -> Course {
-  needed = List.filled_by(sign.letters.size, place => needed_places.has(place))
-  Course { sign, needed, brackets: [bracket(Point { x: left_edge + 100.0, y: -110.0 }, 200.0)] }
+pub fn Course.new(take sign: Sign, pink_places: [Int]) -> Course {
+  pink = List.filled_by(sign.letters.size, place => pink_places.has(place))
+  Course { sign, pink, brackets: [bracket(Point { x: left_edge + 100.0, y: -110.0 }, 200.0)] }
 }
 
 pub fn bracket(center: Point, length: F64) -> Rail {
@@ -34,9 +35,9 @@ pub fn Course.rail(self, foothold: Foothold) -> read Rail {
   }
 }
 
-// The spark arcs by itself to the next letter of the same word, if that's lit and can be spared.
+// The spark arcs by itself to the next letter of the same word, if that's lit and blue.
 pub fn Course.can_arc(self, from: Int, neighbor: Int, lit: [Bool]) -> Bool {
   lit.get(neighbor) == true
-    and not @needed[neighbor]
+    and not @pink[neighbor]
     and not @sign.letters[max(from, neighbor)].starts_word
 }

@@ -19,8 +19,8 @@ pub type Situation =
   | must_jump
   | at_the_end
   | in_the_air
-  | touched_needed
-  | skipped_spare
+  | touched_pink
+  | skipped_blue
 
 // The trail has the spark's latest positions, with the newest first. `went_back` says whether the
 // latest tick took the spark back for a run-up.
@@ -95,7 +95,7 @@ pub fn Game.advance(edit self, move: Move) {
 fn Game.accepted(self, input: Input) -> Input? {
   if @run.is_over() { return none }
   if @ticks > 0 { return input }
-  first = Input { ..input, goes_back: false }
+  first = Input { ..input, asks_to_go_back: false }
   if first == Input {} { none } else { first }
 }
 
@@ -108,7 +108,7 @@ pub fn Game.reading(self) -> Text { @offer.course.sign.reading(@run.lit) }
 
 pub fn Game.postcard(self) -> Postcard { Postcard(@offer.course.sign, @run.lit, @offer.word) }
 
-// What counts is what the survivors spell, so a twin of a needed letter can stand in for it.
+// What counts is what the survivors spell, so a twin of a pink letter can stand in for it.
 pub fn Game.outcome(self) -> Outcome? {
   claim (result is none) == not @run.is_over()
   claim (result == :won) == (@run.spark is :home and @reading().bytes == letters_of(@offer.word))
@@ -117,7 +117,7 @@ pub fn Game.outcome(self) -> Outcome? {
       and survivors(@offer.course.sign.characters(), @run.lit) == letters_of(@offer.word))
 
   // A player who did as the colors said is never told that they lost.
-  claim if @run.spark is :home and @run.lit == @offer.course.needed { result == :won }
+  claim if @run.spark is :home and @run.lit == @offer.course.pink { result == :won }
 
   if not @run.is_over() { return none }
   outcome_of(@reading().bytes == letters_of(@offer.word), @run.spark is :home)
@@ -133,7 +133,7 @@ table outcome_of(is_spelled: Bool, is_home: Bool) -> Outcome {
 pub fn Game.left_to_burn(self) -> Int {
   var count = 0
   for place, is_lit in @run.lit {
-    if is_lit and not @offer.course.needed[place] { count += 1 }
+    if is_lit and not @offer.course.pink[place] { count += 1 }
   }
 
   count
@@ -142,9 +142,9 @@ pub fn Game.left_to_burn(self) -> Int {
 pub fn Game.situation(self) -> Situation {
   course = @offer.course
   if @ticks == 0 { return :waiting }
-  if not @offer.places.all(place => @run.is_untouched(place)) { return :touched_needed }
+  if not @offer.places.all(place => @run.is_untouched(place)) { return :touched_pink }
   :riding(ride) = @run.spark else return :in_the_air
-  if @run.has_skipped_spare(course) { return :skipped_spare }
+  if @run.has_skipped_blue(course) { return :skipped_blue }
   if ride.foothold is :letter(place) and course.can_arc(place, place + 1, @run.lit) {
     return :running
   }

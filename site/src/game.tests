@@ -13,8 +13,8 @@ test "the clock and the tape run from the first move until the star" {
 
 test "going back does nothing before the first move, or along with it" (input: Input) {
   offer = offer_of("inn", "in")
-  expect played(offer, as_moves([go_back, Input { ..input, goes_back: true }]))
-    == played(offer, as_moves([Input { ..input, goes_back: false }]))
+  expect played(offer, as_moves([go_back, Input { ..input, asks_to_go_back: true }]))
+    == played(offer, as_moves([Input { ..input, asks_to_go_back: false }]))
 }
 
 test "going back takes a tick on the clock, and leaves no trail" {
@@ -55,11 +55,11 @@ const third = Goal.foothold(:letter(2))
 test "the survivors are judged by what they spell" {
   (name, outcome) = each(("ee", Outcome.won), ("eo", Outcome.misspelled))
   offer = offer_of(name, "e")
-  expect played(offer, hops(offer, [first])).situation() == :touched_needed
+  expect played(offer, hops(offer, [first])).situation() == :touched_pink
   expect played(offer, hops(offer, [first, :star])).outcome() == outcome
 }
 
-test "a fall after the last spare letter still spells the word" {
+test "a fall after the last blue letter still spells the word" {
   offer = offer_of("o e", "e")
   expect played(offer, hops(offer, [first]) + moves_in("s30S121")).outcome() == :spelled_but_fell
 }
@@ -69,7 +69,7 @@ test "the game knows when to run on, when to jump, and when a letter was missed"
   expect played(offer, []).situation() == :waiting
   expect played(offer, hops(offer, [first])).situation() == :running
   expect played(offer, hops(offer, [first, second, third])).situation() == :must_jump
-  expect played(offer, hops(offer, [first, third])).situation() == :skipped_spare
+  expect played(offer, hops(offer, [first, third])).situation() == :skipped_blue
 }
 
 test "a player who stops on the last blue letter of “steel” can still reach the star" {

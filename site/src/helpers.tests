@@ -106,7 +106,7 @@ pub fn play_tape(tab: BrowserTab, text: Str) {
     if key_for(steer) is some(key) { tab.key_up(key) }
     if key_for(move.input.steer) is some(key) { tab.key_down(key) }
     if move.input.jumps { tab.press("space") }
-    if move.input.goes_back { tab.press("down") }
+    if move.input.asks_to_go_back { tab.press("down") }
     (steer, is_slow) = (move.input.steer, move.is_slow)
   }
 

@@ -16,7 +16,7 @@ table explain(refusal: Refusal) -> Str {
 }
 
 fn describe(offer: Offer) -> Text {
-  spare = offer.course.sign.letters.size - offer.places.size
+  blue = offer.course.sign.letters.size - offer.places.size
   brackets = offer.added_brackets()
   help = if brackets == 0 {
     ""
@@ -24,7 +24,7 @@ fn describe(offer: Offer) -> Text {
     ", with {brackets.with_noun("bracket", "brackets")} to help"
   }
 
-  "Burn out {spare.with_noun("blue letter", "blue letters")} and jump over"
+  "Burn out {blue.with_noun("blue letter", "blue letters")} and jump over"
     + " {offer.places.size} pink{help}, to leave “{offer.word}”."
 }
 

@@ -20,15 +20,16 @@ pub view Glow(path: Str) {
   <path class="core" d={path}/>
 }
 
-// `place` sets the letter's flicker apart from its neighbors'.
-pub view Tube(letter: Letter, place: Int, is_lit: Bool, is_needed: Bool) {
+// `place` sets the letter's flicker apart from its neighbors'. A pink letter has the class
+// "needed", as it does in saved pictures.
+pub view Tube(letter: Letter, place: Int, is_lit: Bool, is_pink: Bool) {
   live path = path_through(letter.tube.points) + path_through(letter.tube.trim)
 
   <g
     id="letter-{place}"
     class="letter"
     class.lit={is_lit}
-    class.needed={is_needed}
+    class.needed={is_pink}
     data-letter="{Char(letter.character)}"
     style.--place={place}
   >
@@ -36,7 +37,7 @@ pub view Tube(letter: Letter, place: Int, is_lit: Bool, is_needed: Bool) {
     <path class="glass" d={@path}/>
     <g class="glow"><Glow path={@path}/></g>
     // The mark is for those who can't tell the two colors apart.
-    if is_needed {
+    if is_pink {
       <path class="keep-mark" d="M {letter.middle - 34.0} 114 h 40"/>
     }
     if not is_lit { <Embers points={letter.tube.points}/> }

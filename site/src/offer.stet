@@ -19,21 +19,21 @@ pub type Offer {
   // The word's letters are in the name, in order.
   claim picks_out(@places, letters_of(@word), @course.sign.characters())
   claim 0 < @places.size < @course.sign.letters.size
-  // Those are the pink letters, which the player is told to spare.
-  claim @course.needed.size == @course.sign.letters.size
-  claim every place, is_needed in @course.needed { is_needed == @places.has(place) }
-  // So sparing the pink letters, and burning the rest, leaves the word.
-  claim survivors(@course.sign.characters(), @course.needed) == letters_of(@word)
+  // Those are the pink letters, which the player is told to jump over.
+  claim @course.pink.size == @course.sign.letters.size
+  claim every place, is_pink in @course.pink { is_pink == @places.has(place) }
+  // So keeping the pink letters, and burning the blue, leaves the word.
+  claim survivors(@course.sign.characters(), @course.pink) == letters_of(@word)
   // Playing the route burns every other letter, and ends at the star.
-  claim spares_only(@places, replay(@course, @route))
+  claim finishes_with_just(@places, replay(@course, @route))
   // A game waits for its first move, so a route that began with a pause would never get going.
   claim @route.first() is some(input) and input != Input {}
   // The route is all running and jumping, and never uses the key to go back.
-  claim every input in @route { not input.goes_back }
+  claim every input in @route { not input.asks_to_go_back }
   // Wherever the route jumps, a run from the start of that rail turns the line green.
   claim shows_every_jump(@route, @course)
 
-fn spares_only(places: [Int], run: Run) -> Bool {
+fn finishes_with_just(places: [Int], run: Run) -> Bool {
   run.spark is :home and every place in 0..run.lit.size { run.lit[place] == places.has(place) }
 }
 
@@ -57,10 +57,10 @@ pub fn Offer.find(sign: Sign, word: Str) -> Offer {
   plan = route.plan(course) else fail Refusal.no_route
   course.brackets = plan.brackets
   if plan.inputs.first() == Input {} { fail Refusal.no_route }
-  if plan.inputs.any(input => input.goes_back) { fail Refusal.no_route }
-  if not spares_only(places, replay(course, plan.inputs)) { fail Refusal.no_route }
+  if plan.inputs.any(input => input.asks_to_go_back) { fail Refusal.no_route }
+  if not finishes_with_just(places, replay(course, plan.inputs)) { fail Refusal.no_route }
   if not shows_every_jump(plan.inputs, course) { fail Refusal.no_route }
-  proof picked_letters_survive(places, letters, sign.characters(), course.needed)
+  proof picked_letters_survive(places, letters, sign.characters(), course.pink)
   Offer { word, places, course, route: plan.inputs }
 }
 

@@ -104,7 +104,7 @@ fn forgives_pauses(offer: Offer) -> Bool {
     run = from_a_stand(run, goal, count % 2 * 10, offer.course) else return false
   }
 
-  run.spark is :home and run.lit == offer.course.needed
+  run.spark is :home and run.lit == offer.course.pink
 }
 
 // Goes all the way back and holds the arrow, to see six green ticks together before the rail's end.
@@ -147,7 +147,7 @@ fn has_clear_brackets(course: Course) -> Bool {
   })
 }
 
-test "a route lands on every spare letter, and on no other" {
+test "a route lands on every blue letter, and on no other" {
   offer = Offer.find(Sign("Golden Horse Motel"), "ghost")
   expect letters_visited(offer) == "oldenremoel"
   expect offer.course.sign.reading(replay(offer.course, offer.route).lit) == "ghost"

@@ -8,7 +8,7 @@ import ./play
 // A green line comes before any other advice.
 fn advice(situation: Situation, cue: Cue?) -> Text {
   next = instruction(cue else return general_advice(situation))
-  if situation == :touched_needed { "That pink letter is lost. {next}" } else { next }
+  if situation == :touched_pink { "That pink letter is lost. {next}" } else { next }
 }
 
 table instruction(cue: Cue) -> Str {
@@ -25,8 +25,8 @@ table general_advice(situation: Situation) -> Str {
   :must_jump      => "Run on, and jump when the dotted line is green."
   :at_the_end     => "You've run out of room. Press ↓ to go back for a run-up."
   :in_the_air     => "Steer in the air, or let go to drop."
-  :touched_needed => "That pink letter is lost. Start over, or see what else you can spell."
-  :skipped_spare  => "There's a blue letter still lit behind you."
+  :touched_pink => "That pink letter is lost. Start over, or see what else you can spell."
+  :skipped_blue  => "There's a blue letter still lit behind you."
 }
 
 pub view PlayPanel(game: Game) {

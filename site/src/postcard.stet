@@ -55,5 +55,5 @@ pub fn Postcard.from_query(query: Str) -> Postcard? {
   Postcard(sign, lit, tidy(short_param(query, "says") else ""))
 }
 
-// On a postcard, every survivor is drawn as a needed letter.
-pub fn Postcard.course(self) -> Course { Course { sign: @sign, needed: @lit, brackets: [] } }
+// On a postcard, every survivor is drawn as a pink letter.
+pub fn Postcard.course(self) -> Course { Course { sign: @sign, pink: @lit, brackets: [] } }

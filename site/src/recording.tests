@@ -42,7 +42,7 @@ test "a win reads back as the very same game, whatever came before going back" (
   for (move, ticks) in holds {
     // Going back within a third of a second comes before the spark can land on a letter.
     for _ in 0..ticks % 20 { game.advance(move) }
-    game.advance(Move { input: Input { steer: move.input.steer, goes_back: true } })
+    game.advance(Move { input: Input { steer: move.input.steer, asks_to_go_back: true } })
   }
 
   game.advance(Move { input: go_back })

@@ -21,11 +21,11 @@ pub data Plan { brackets: List<Rail>, inputs: List<Input> }
 
 type Planner { course: Course, run: Run, inputs: List<Input> = [] }
 
-// Plans to visit each letter that isn't needed, from left to right, and then the star.
+// Plans to visit each blue letter, from left to right, and then the star.
 pub fn plan(take course: Course) -> Plan? {
   var goals = List<Goal>()
-  for place, is_needed in course.needed {
-    if not is_needed { goals.push(:foothold(:letter(place))) }
+  for place, is_pink in course.pink {
+    if not is_pink { goals.push(:foothold(:letter(place))) }
   }
 
   goals.push(:star)

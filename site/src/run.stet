@@ -32,11 +32,11 @@ pub fn Run.step(edit self, input: Input, course: Course) {
   claim if old @spark is :riding(_)
       and @spark.letter() is some(place)
       and old @spark.letter() != place {
-    course.needed.get(place) == false
+    course.pink.get(place) == false
   }
 
   // Going back never burns a letter, or lights one again.
-  claim if input.goes_back { @lit == old @lit }
+  claim if input.asks_to_go_back { @lit == old @lit }
 
   // A stray key can't spoil a finished sign.
   claim if old @is_over() { identical(self, old self) }
@@ -59,13 +59,13 @@ pub fn Run.is_untouched(self, place: Int) -> Bool {
 
 pub fn Run.is_over(self) -> Bool { @spark is :home | :fallen(_) }
 
-// Says whether the spark has gone past a letter that still has to be burned. In the air, that goes
+// Says whether the spark has gone past a blue letter that's still lit. In the air, that goes
 // by where it took off.
-pub fn Run.has_skipped_spare(self, course: Course) -> Bool {
+pub fn Run.has_skipped_blue(self, course: Course) -> Bool {
   spark = if @spark is :flying(flight) { Spark.riding(flight.takeoff) } else { @spark }
   x = spark.position(course).x
   for place, letter in course.sign.letters {
-    if not @lit[place] or course.needed[place] { continue }
+    if not @lit[place] or course.pink[place] { continue }
     return if spark.letter() is some(own) { place < own } else { letter.tube.bounds.right < x }
   }
 

@@ -46,7 +46,7 @@ test "going back along a tube burns nothing, whatever else is pressed" (steer: S
   course = Course(Sign("mot"), [])
   var run = replay(course, onto_first_letter())
   while run.spark.letter() == 0 { run.step(Input { steer: :forward }, course) }
-  for input in holding(:forward, 20) + [Input { steer, jumps, goes_back: true }] {
+  for input in holding(:forward, 20) + [Input { steer, jumps, asks_to_go_back: true }] {
     run.step(input, course)
   }
 

@@ -8,7 +8,7 @@ import ./tape { Move, Tape }
 // These are all that a sign can have.
 pub const characters = "abcdefghijklmnopqrstuvwxyz0123456789&'"
 
-pub const go_back = Input { goes_back: true }
+pub const go_back = Input { asks_to_go_back: true }
 
 pub fn offer_of(name: Str, word: Str) -> Frozen<Offer> { Frozen.of(Offer.find(Sign(name), word)) }
 

@@ -19,7 +19,7 @@ pub view Scene(course: Course, lit: [Bool], is_star_lit: Bool, frame: Frame, chi
     <Board course={course}/>
     <Star center={course.star()} is_lit={is_star_lit}/>
     for place, letter in course.sign.letters key place {
-      <Tube letter={letter} place={place} is_lit={lit[place]} is_needed={course.needed[place]}/>
+      <Tube letter={letter} place={place} is_lit={lit[place]} is_pink={course.pink[place]}/>
     }
     children()
   </svg>

@@ -35,7 +35,8 @@ pub table Steer | direction: Int {
   forward       | 1
 }
 
-pub data Input { steer: Steer = :still, jumps: Bool = false, goes_back: Bool = false }
+// This is what was pressed, which may have no effect. `way_back` says whether going back works.
+pub data Input { steer: Steer = :still, jumps: Bool = false, asks_to_go_back: Bool = false }
 
 pub type Ride {
   pub readonly foothold: Foothold,
@@ -84,7 +85,7 @@ pub fn Spark.position(self, course: Course) -> Point {
 // Returns the rail to whose start this input takes the spark back, if it does. A tube that the
 // spark has jumped from is dark, and can't support it again.
 pub fn Spark.way_back(self, input: Input) -> Foothold? {
-  if not input.goes_back { return none }
+  if not input.asks_to_go_back { return none }
   foothold = try @last_ride()?.foothold
   if self is :flying(_) and foothold is :letter(_) { none } else { foothold }
 }
@@ -114,7 +115,9 @@ pub fn Spark.next(self, input: Input, course: Course, lit: [Bool]) -> Spark {
   }
 
   // Going back on a rail ends at rest at its start, whatever else is pressed.
-  claim if input.goes_back and self is :riding(was) { is_at_rest_at_start(result, was.foothold) }
+  claim if input.asks_to_go_back and self is :riding(was) {
+    is_at_rest_at_start(result, was.foothold)
+  }
 
   // A flight knows where it began. If that's a bracket, it's where going back in the air ends.
   claim if result is :flying(now) {
@@ -125,13 +128,16 @@ pub fn Spark.next(self, input: Input, course: Course, lit: [Bool]) -> Spark {
     }
   }
 
-  claim if input.goes_back and self is :flying(was) and was.takeoff.foothold is :bracket(place) {
+  claim if input.asks_to_go_back
+      and self is :flying(was)
+      and was.takeoff.foothold is :bracket(place) {
     is_at_rest_at_start(result, :bracket(place))
   }
 
   // Unless it goes back to its bracket, nothing bounces the spark or holds it up, and a flight only
   // ends on what it has come to.
-  claim if self is :flying(was) and not (input.goes_back and was.takeoff.foothold is :bracket(_)) {
+  claim if self is :flying(was)
+      and not (input.asks_to_go_back and was.takeoff.foothold is :bracket(_)) {
     may_become(was.next(input.steer, course), result, course)
   }
 

@@ -26,13 +26,13 @@ test "the spark climbs a stem, and stays where it's left" {
   expect after(600, stopped, Input {}, course, [true]) == stopped
 }
 
-test "the spark arcs either way to a spare neighbor" {
+test "the spark arcs either way to a blue neighbor" {
   course = Course(Sign("ab"), [])
   expect after(300, on_letter(0), forward, course, [true, true]).letter() == 1
   expect after(300, on_letter(1), Input { steer: :back }, course, [true, true]).letter() == 0
 }
 
-test "a tube's end holds the spark before a needed letter, a dark one or a space" {
+test "a tube's end holds the spark before a pink letter, a dark one or a space" {
   expect after(300, on_letter(0), forward, Course(Sign("ab"), [1]), [true, true]).letter() == 0
   expect after(300, on_letter(0), forward, Course(Sign("ab"), []), [true, false]).letter() == 0
   expect after(300, on_letter(0), forward, Course(Sign("a b"), []), [true, true]).letter() == 0

@@ -34,12 +34,12 @@ pub view Sparkle(game: Game, position: Point) {
 }
 
 pub view AimLine(jump: Aim) {
-  <g class="aim" data-landing={jump.landing.name}>
+  <g class="aim" data-landing={jump.landing.style}>
     <path d={path_through(jump.path.reversed())}/>
     if jump.let_go_after is some(ticks) { <LetGoMark at={jump.path[ticks]}/> }
     if jump.path.last() is some(end) {
       <circle cx={end.x} cy={end.y} r="17"/>
-      if jump.landing == :on_needed {
+      if jump.landing == :on_pink {
         <path class="cross" d="M {end.x} {end.y} m -8 -8 l 16 16 m 0 -16 l -16 16"/>
       }
     }

@@ -57,7 +57,7 @@ pub spec fn Tape.contents(self) -> [Move] {
 }
 
 // Links that were sent and runs that were stored depend on these.
-table letter_for(steer: Steer, jumps: Bool, is_slow: Bool, goes_back: Bool) -> u8 {
+table letter_for(steer: Steer, jumps: Bool, is_slow: Bool, asks_to_go_back: Bool) -> u8 {
   :back    | false | false | false => 'l'
   :still   | false | false | false => 's'
   :forward | false | false | false => 'r'
@@ -85,14 +85,14 @@ table letter_for(steer: Steer, jumps: Bool, is_slow: Bool, goes_back: Bool) -> u
 }
 
 fn Move.letter(self) -> u8 {
-  letter_for(@input.steer, @input.jumps, @is_slow, @input.goes_back)
+  letter_for(@input.steer, @input.jumps, @is_slow, @input.asks_to_go_back)
 }
 
 fn Move.from_letter(letter: u8) -> Move? {
   for steer in Steer.all {
     for (jumps, is_slow) in [(false, false), (true, false), (false, true), (true, true)] {
-      for goes_back in [false, true] {
-        move = Move { input: Input { steer, jumps, goes_back }, is_slow }
+      for asks_to_go_back in [false, true] {
+        move = Move { input: Input { steer, jumps, asks_to_go_back }, is_slow }
         if move.letter() == letter { return move }
       }
     }

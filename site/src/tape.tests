@@ -14,7 +14,7 @@ test "a tape's text has a letter and a count for each stretch" {
 
 test "going back takes one stretch, in which the arrow stays held" {
   run_on = Move { input: Input { steer: :forward } }
-  go_back = Move { input: Input { steer: :forward, goes_back: true } }
+  go_back = Move { input: Input { steer: :forward, asks_to_go_back: true } }
   expect tape_of([run_on, go_back, go_back] + List.filled(20, run_on)).text() == "r1f1f21"
 }
 

@@ -7,7 +7,7 @@ import ./postcard { Postcard }
 // The course has the colors and the brackets that the sign was won with.
 pub type WonSign { pub readonly link: Link, pub readonly course: Course }
   claim @course.sign.characters() == @link.card.sign.characters()
-  claim @course.needed.size == @link.card.lit.size
+  claim @course.pink.size == @link.card.lit.size
 
 // A link is forgiven a message that its letters don't spell, but here that's a sign of damage.
 pub fn WonSign.read(stored: Str, run: Text? = none) -> WonSign? {

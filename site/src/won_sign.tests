@@ -4,7 +4,7 @@ const stored = "name=golden+horse+motel&lit=1100001100010010&says=go+home"
 
 test "a sign that a stand-in won keeps its survivor, and its colors" {
   won = WonSign.read(Postcard(Sign("ee"), [false, true], "e").query()) else panic("it wasn't read")
-  expect won.link.card.lit == [false, true] and won.course.needed == [true, false]
+  expect won.link.card.lit == [false, true] and won.course.pink == [true, false]
 }
 
 test "a stored sign is refused if it's cut short anywhere, or any letter is switched" {
