@@ -3,7 +3,7 @@ import ./course { Course }
 import ./jumps { Goal }
 import ./point { Point }
 import ./rail { reach }
-import ./run { Run }
+import ./run { RunState }
 import ./spark { Input, Spark, Steer }
 
 // The style is the landing's name in scene.css, where it's green, amber, red or gray.
@@ -38,7 +38,7 @@ table cue_for(is_riding: Bool, let_go_after: Int?) -> Cue {
 
 // Follows the spark if it jumps now, or flies on, and is steered the same way until it comes down.
 // If holding forward would overshoot, and letting go in time would land well, it follows that.
-pub fn aim(from: Run, steer: Steer, course: Course) -> Aim {
+pub fn aim(from: RunState, steer: Steer, course: Course) -> Aim {
   // A jump that's steered as the line shows comes down where the line ends.
   spec end = flown(from, steer, result.let_go_after, result.path.size - 1, course)
   claim end.spark is not :flying(_)
@@ -73,8 +73,14 @@ pub fn aim(from: Run, steer: Steer, course: Course) -> Aim {
   held.aim(from, course)
 }
 
-// Jumps, holds the arrow until it's time to let go, and returns the run after some ticks.
-spec fn flown(from: Run, steer: Steer, let_go_after: Int?, ticks: Int, course: Course) -> Run {
+// Jumps, holds the arrow until it's time to let go, and returns the state after some ticks.
+spec fn flown(
+  from: RunState,
+  steer: Steer,
+  let_go_after: Int?,
+  ticks: Int,
+  course: Course,
+) -> RunState {
   if ticks <= 0 { return from }
   way = if let_go_after is some(held) and ticks > held { Steer.still } else { steer }
   earlier = flown(from, steer, let_go_after, ticks - 1, course)
@@ -82,24 +88,24 @@ spec fn flown(from: Run, steer: Steer, let_go_after: Int?, ticks: Int, course: C
 }
 
 // The sparks begin with the one that's followed, and then there's one for each tick.
-type Trial { sparks: List<Spark>, end: Run, let_go_after: Int? }
+type Trial { sparks: List<Spark>, end: RunState, let_go_after: Int? }
 
-fn follow(from: Run, steer: Steer, let_go_after: Int?, course: Course) -> Trial {
-  var run = copy from, sparks: List<Spark> = [from.spark]
+fn follow(from: RunState, steer: Steer, let_go_after: Int?, course: Course) -> Trial {
+  var state = copy from, sparks: List<Spark> = [from.spark]
   loop {
-    invariant identical(run, flown(from, steer, let_go_after, sparks.size - 1, course))
+    invariant identical(state, flown(from, steer, let_go_after, sparks.size - 1, course))
 
     is_let_go = let_go_after is some(held) and sparks.size > held
-    run.step(
+    state.step(
       Input { steer: if is_let_go { :still } else { steer }, jumps: sparks.size == 1 },
       course,
     )
-    sparks.push(run.spark)
-    if run.spark is not :flying(_) { return Trial { sparks, end: run, let_go_after } }
+    sparks.push(state.spark)
+    if state.spark is not :flying(_) { return Trial { sparks, end: state, let_go_after } }
   }
 }
 
-fn Trial.aim(self, from: Run, course: Course) -> Aim {
+fn Trial.aim(self, from: RunState, course: Course) -> Aim {
   Aim {
     path: @sparks.map(spark => spark.position(course)),
     landing: if gets_nowhere(from, @end, course) { :nowhere } else { landing_of(@end, course) },
@@ -109,15 +115,15 @@ fn Trial.aim(self, from: Run, course: Course) -> Aim {
 
 // Lists the next letter to burn, or else the star, and the brackets before it. They go from right
 // to left, so that a line keeps its goal while the spark flies past the nearer ones.
-fn next_goals(run: Run, course: Course) -> List<Goal> {
+fn next_goals(state: RunState, course: Course) -> List<Goal> {
   var next = Goal.star
   for place, is_pink in reverse course.pink {
-    if run.is_untouched(place) and not is_pink { next = :foothold(:letter(place)) }
+    if state.is_untouched(place) and not is_pink { next = :foothold(:letter(place)) }
   }
 
   var on_the_way = List<Goal>()
   for place, bracket in course.brackets {
-    is_passed = bracket.bounds.right + reach < run.spark.position(course).x
+    is_passed = bracket.bounds.right + reach < state.spark.position(course).x
     if not is_passed and bracket.bounds.center().x < next.x(course) {
       on_the_way.push(:foothold(:bracket(place)))
     }
@@ -128,15 +134,15 @@ fn next_goals(run: Run, course: Course) -> List<Goal> {
 
 // A jump back onto the same bracket gets nowhere, just as a fall does. So does one onto an earlier
 // bracket, unless there's a blue letter to go back for. In the air, it's judged as at takeoff.
-fn gets_nowhere(from: Run, to: Run, course: Course) -> Bool {
+fn gets_nowhere(from: RunState, to: RunState, course: Course) -> Bool {
   (some(before), :riding(after)) = (from.spark.last_ride(), to.spark) else return false
   is_earlier = Goal.foothold(after.foothold).x(course) < Goal.foothold(before.foothold).x(course)
   before.foothold == after.foothold
     or (after.foothold is :bracket(_) and is_earlier and not from.has_skipped_blue(course))
 }
 
-fn landing_of(run: Run, course: Course) -> Landing {
-  if run.spark is :fallen(_) { return :nowhere }
-  if run.spark.letter() is some(place) and course.pink[place] { return :on_pink }
-  if run.has_skipped_blue(course) { :too_far } else { :safe }
+fn landing_of(state: RunState, course: Course) -> Landing {
+  if state.spark is :fallen(_) { return :nowhere }
+  if state.spark.letter() is some(place) and course.pink[place] { return :on_pink }
+  if state.has_skipped_blue(course) { :too_far } else { :safe }
 }

@@ -10,11 +10,11 @@ import ./sign { Sign }
 import ./tape { Move }
 
 fn is_green(game: Game, steer: Steer) -> Bool {
-  aim(game.run, steer, game.offer.course).landing == :safe
+  aim(game.state, steer, game.offer.course).landing == :safe
 }
 
 fn cue(game: Game, steer: Steer) -> Cue? {
-  aim(game.run, steer, game.offer.course).cue(game.run.spark)
+  aim(game.state, steer, game.offer.course).cue(game.state.spark)
 }
 
 fn hold(edit game: Game, steer: Steer, ticks: Int) {
@@ -69,7 +69,7 @@ test "the first sign can be won by jumping on any green, unless that's exactly t
 
 test "a hop that comes down on the same bracket isn't green" {
   course = Course(Sign("motel"), [])
-  jump = aim(Run(course), :forward, course)
+  jump = aim(RunState(course), :forward, course)
   expect jump.path.last()?.y == -110.0 and jump.landing == :nowhere
 }
 
@@ -80,14 +80,14 @@ fn jump_as_shown(edit game: Game, first_steer: Steer) -> List<Point> {
     if cue(game, steer) == :let_go { steer = :still }
     game.advance(Move { input: Input { steer, jumps: flown.size == 1 } })
     flown.push(game.trail[0])
-    if game.run.spark is not :flying(_) { return flown }
+    if game.state.spark is not :flying(_) { return flown }
   }
 }
 
 // Plays the route as far as a letter, and goes back to the start of its tube.
 fn at_start_of(place: Int, offer: Offer) -> Game {
   var game = Game(Frozen.of(offer))
-  while game.run.spark.letter() != place { game.advance(Move { input: offer.route[game.ticks] }) }
+  while game.state.spark.letter() != place { game.advance(Move { input: offer.route[game.ticks] }) }
   hold(edit game, :back, 240)
   game
 }
@@ -133,9 +133,9 @@ test "wherever a player wanders, a jump on green that's steered as shown follows
       hold(edit game, Steer.all[dice.below(3)], dice.below(30))
       on_route.advance(Move { input })
       for steer in Steer.all {
-        line = aim(game.run, steer, offer.course)
+        line = aim(game.state, steer, offer.course)
         expect line.let_go_after is none or line.landing == :safe
-        if line.landing != :safe or game.run.is_over() { continue }
+        if line.landing != :safe or game.state.is_over() { continue }
         var landed = copy game
         expect jump_as_shown(edit landed, steer) == line.path
         if line.let_go_after is not none { drops += 1 }
@@ -160,7 +160,7 @@ fn obeys_to_a_win(offer: Offer, lateness: Int) -> Bool {
     }
 
     if greens == 0 and game.situation() == :at_the_end { steer = :back }
-    if game.run.spark is :riding(ride) and ride.along == 0.0 { steer = :forward }
+    if game.state.spark is :riding(ride) and ride.along == 0.0 { steer = :forward }
     hold(edit game, steer, 1)
   }
 
@@ -181,7 +181,7 @@ test "a player who jumps whenever they're told to wins each of a real name's wor
 type Verdict = fall | same_rail | back_for_nothing | back_for_a_letter | onward
 
 // Judges a jump by README.md's words, from where it began and where it ends.
-fn verdict_on(takeoff: Run, end: Run, course: Course) -> Verdict {
+fn verdict_on(takeoff: RunState, end: RunState, course: Course) -> Verdict {
   if end.spark is :fallen(_) { return :fall }
   (:riding(left), :riding(reached)) = (takeoff.spark, end.spark) else return :onward
   if reached.foothold == left.foothold { return :same_rail }
@@ -208,14 +208,14 @@ fn verdict_on(takeoff: Run, end: Run, course: Course) -> Verdict {
   }
 }
 
-fn end_of(line: Aim, from: Run, steer: Steer, course: Course) -> Run {
-  var run = copy from
+fn end_of(line: Aim, from: RunState, steer: Steer, course: Course) -> RunState {
+  var state = copy from
   for tick in 0..line.path.size - 1 {
     is_held = tick < (line.let_go_after else line.path.size)
-    run.step(Input { steer: if is_held { steer } else { :still }, jumps: tick == 0 }, course)
+    state.step(Input { steer: if is_held { steer } else { :still }, jumps: tick == 0 }, course)
   }
 
-  run
+  state
 }
 
 test "however a jump is steered, its line is gray just when that landing would be at takeoff" {
@@ -228,25 +228,25 @@ test "however a jump is steered, its line is gray just when that landing would b
       var course = copy offer.course
       if trial % 2 == 0 { course.pink[offer.places[0]] = false }
 
-      var run = replay(course, offer.route[..dice.below(offer.route.size)])
+      var state = replay(course, offer.route[..dice.below(offer.route.size)])
       for _ in 0..3 {
         run_up = Input { steer: Steer.all[dice.below(3)] }
-        for _ in 0..dice.below(60) { run.step(run_up, course) }
-        if run.spark is not :riding(_) { break }
-        takeoff = copy run
+        for _ in 0..dice.below(60) { state.step(run_up, course) }
+        if state.spark is not :riding(_) { break }
+        takeoff = copy state
         loop {
           steer = Steer.all[dice.below(3)]
-          line = aim(run, steer, course)
-          verdict = verdict_on(takeoff, end_of(line, run, steer, course), course)
+          line = aim(state, steer, course)
+          verdict = verdict_on(takeoff, end_of(line, state, steer, course), course)
           expect (line.landing == :nowhere) == (verdict is :fall | :same_rail | :back_for_nothing)
-          if run.spark is :flying(_) { seen.add(verdict) }
+          if state.spark is :flying(_) { seen.add(verdict) }
 
-          run.step(Input { steer, jumps: true }, course)
+          state.step(Input { steer, jumps: true }, course)
           for _ in 0..dice.below(20) {
-            if run.spark is :flying(_) { run.step(Input { steer }, course) }
+            if state.spark is :flying(_) { state.step(Input { steer }, course) }
           }
 
-          if run.spark is not :flying(_) { break }
+          if state.spark is not :flying(_) { break }
         }
       }
     }
@@ -258,14 +258,14 @@ test "however a jump is steered, its line is gray just when that landing would b
 test "a jump back for a blue letter stays green, even once the spark has flown over that letter" {
   var course = Course(Sign("i"), [])
   course.brackets.push(bracket(Point { x: 130.0, y: -230.0 }, 120.0))
-  over_the_i = find_jump(Run(course), :foothold(:bracket(1)), course) else panic("no jump")
-  var run = replay(course, over_the_i)
-  for _ in 0..15 { run.step(Input { steer: :back }, course) }
+  over_the_i = find_jump(RunState(course), :foothold(:bracket(1)), course) else panic("no jump")
+  var state = replay(course, over_the_i)
+  for _ in 0..15 { state.step(Input { steer: :back }, course) }
   loop {
-    expect aim(run, :back, course).landing == :safe
-    run.step(Input { steer: :back, jumps: true }, course)
-    if run.spark is not :flying(_) { break }
+    expect aim(state, :back, course).landing == :safe
+    state.step(Input { steer: :back, jumps: true }, course)
+    if state.spark is not :flying(_) { break }
   }
 
-  expect Goal.foothold(:bracket(0)).is_met(run.spark) and run.lit == [true]
+  expect Goal.foothold(:bracket(0)).is_met(state.spark) and state.lit == [true]
 }

@@ -27,7 +27,7 @@ claim before best_times.record(for_offer, time, recording) {
       and ends_on_players_move(judged)
       and identical(judged.offer.value, for_offer)
       and judged.time() == time
-      and if recording is some(run) { identical(run.game, judged) }
+      and if recording is some(kept) { identical(kept.game, judged) }
   }
 }
 
@@ -37,9 +37,9 @@ claim before last_sign.keep(link) {
     verdict == :won
       and ends_on_players_move(judged)
       and identical(link.card.sign, judged.offer.course.sign)
-      and link.card.lit == judged.run.lit
+      and link.card.lit == judged.state.lit
       and link.card.message == judged.offer.word
-      and if link.recording is some(run) { identical(run.game, judged) }
+      and if link.recording is some(recording) { identical(recording.game, judged) }
   }
 }
 
@@ -62,7 +62,7 @@ live course = @friends_link?.card.course()
   else @offer?.course
   else Course(menu.sign, [])
 
-live lit = @postcard?.lit else play.game?.run.lit else @course.pink.map(_ => true)
+live lit = @postcard?.lit else play.game?.state.lit else @course.pink.map(_ => true)
 live outcome = play.game?.outcome()
 
 // The browser's Back button can return to a friend's sign from a game, or from the last sign.

@@ -25,7 +25,7 @@ pub fn record(offer: Offer, time: Time, recording: Recording?) {
   _ = Storage.set(
     :local,
     run_key_of(offer),
-    recording.map(run => json.encode(run.game.tape.text())),
+    recording.map(kept => json.encode(kept.game.tape.text())),
   )
 }
 
@@ -39,10 +39,10 @@ fn BestTimes.improve(edit self, key: Str, time: Time) -> Bool {
 }
 
 fn best_run(stored: Str, offer: Frozen<Offer>, best: Time?) -> Recording? {
-  claim if result is some(run) { identical(run.game.offer, offer) and run.game.time() == best }
+  claim if result is some(recording) { identical(recording.game.offer, offer) and recording.game.time() == best }
 
-  run = try Recording.read(stored, offer)
-  if run.game.time() == best { run } else { none }
+  recording = try Recording.read(stored, offer)
+  if recording.game.time() == best { recording } else { none }
 }
 
 pub view RaceYourBest(offer: Frozen<Offer>, on.race: Recording) {
@@ -52,10 +52,10 @@ pub view RaceYourBest(offer: Frozen<Offer>, on.race: Recording) {
 
 view RaceButton(offer: Frozen<Offer>, on.race: Recording) {
   live stored = storage.slot<Text>(run_key_of(offer.value), "")
-  live run = best_run(@stored.value, offer, @saved.value.best(key_of(offer.value)))
+  live recording = best_run(@stored.value, offer, @saved.value.best(key_of(offer.value)))
 
-  if @run is some(run) {
-    <button type="button" on.click={on.race(run)}><Icon name={icons.flag}/>"Race your best"</button>
+  if @recording is some(recording) {
+    <button type="button" on.click={on.race(recording)}><Icon name={icons.flag}/>"Race your best"</button>
   }
 }
 

@@ -2,7 +2,7 @@
 import ./offer { Offer }
 import ./point { Point }
 import ./postcard { Postcard }
-import ./run { Run, replay }
+import ./run { RunState, replay }
 import ./spark { Input }
 import ./spelling { letters_of, survivors }
 import ./tape { Move, Tape }
@@ -26,30 +26,30 @@ pub type Situation =
 // latest tick took the spark back for a run-up.
 pub type Game {
   pub readonly offer: Frozen<Offer>,
-  pub readonly run: Run,
+  pub readonly state: RunState,
   pub readonly ticks: Size = 0,
   pub readonly trail: List<Point>,
   pub readonly went_back: Bool = false,
   pub readonly tape: Tape = Tape(),
 }
-  claim @run.lit.size == @offer.course.sign.letters.size
+  claim @state.lit.size == @offer.course.sign.letters.size
   // Its clock shows the time that the moves on its tape took, in whole sixtieths of a second.
   claim @time().beats == @tape.contents().sum(move => if move.is_slow { 2 } else { 1 })
   // Whatever is done to a game, it keeps its offer, and takes one step at most, which is taped.
   claim every method {
     identical(@offer, old @offer)
-      and ((identical(@run, old @run) and identical(@tape, old @tape)) or any move: Move {
-        identical(@run, (old @run).stepped(move.input, @offer.course))
+      and ((identical(@state, old @state) and identical(@tape, old @tape)) or any move: Move {
+        identical(@state, (old @state).stepped(move.input, @offer.course))
           and @tape.contents() == old @tape.contents() + [move]
       })
   }
 
 pub fn Game.new(offer: Frozen<Offer>) -> Game {
-  claim identical(result.offer, offer) and identical(result.run, Run(offer.course))
+  claim identical(result.offer, offer) and identical(result.state, RunState(offer.course))
   claim result.ticks == 0 and result.time().beats == 0 and result.tape.contents().is_empty()
 
-  run = Run(offer.course)
-  Game { offer, trail: List.filled(trail_ticks, run.spark.position(offer.course)), run }
+  state = RunState(offer.course)
+  Game { offer, trail: List.filled(trail_ticks, state.spark.position(offer.course)), state }
 }
 
 // Plays one tick. The clock and the tape start with the first move.
@@ -63,10 +63,10 @@ pub fn Game.advance(edit self, move: Move) {
     move
   }
 
-  claim if is_waiting or old @run.is_over() {
+  claim if is_waiting or old @state.is_over() {
     identical(self, old self)
   } else {
-    identical(@run, (old @run).stepped(counted.input, @offer.course))
+    identical(@state, (old @state).stepped(counted.input, @offer.course))
       and @ticks == old @ticks + 1
       and @tape.contents() == old @tape.contents() + [counted]
       and @time().beats == old @time().beats + beats_per_tick(move.is_slow)
@@ -76,13 +76,13 @@ pub fn Game.advance(edit self, move: Move) {
   claim @time().beats >= old @time().beats
 
   input = @accepted(move.input) else return
-  @went_back = @run.spark.way_back(input) is not none
-  @run.step(input, @offer.course)
+  @went_back = @state.spark.way_back(input) is not none
+  @state.step(input, @offer.course)
   @ticks += 1
   @tape.add(Move { ..move, input })
 
   // The spark doesn't pass through anything on its way back, so it leaves no streak.
-  position = @run.spark.position(@offer.course)
+  position = @state.spark.position(@offer.course)
   if @went_back {
     @trail.fill(position)
   } else {
@@ -93,7 +93,7 @@ pub fn Game.advance(edit self, move: Move) {
 
 // Returns as much of an input as counts. A game waits for its first move, which can't go back.
 fn Game.accepted(self, input: Input) -> Input? {
-  if @run.is_over() { return none }
+  if @state.is_over() { return none }
   if @ticks > 0 { return input }
   first = Input { ..input, asks_to_go_back: false }
   if first == Input {} { none } else { first }
@@ -104,23 +104,23 @@ pub fn Game.time(self) -> Time { @tape.time }
 // Returns the input that the page plays next, when it's showing the way.
 pub fn Game.next_in_route(self) -> Input? { @offer.route.get(@ticks) }
 
-pub fn Game.reading(self) -> Text { @offer.course.sign.reading(@run.lit) }
+pub fn Game.reading(self) -> Text { @offer.course.sign.reading(@state.lit) }
 
-pub fn Game.postcard(self) -> Postcard { Postcard(@offer.course.sign, @run.lit, @offer.word) }
+pub fn Game.postcard(self) -> Postcard { Postcard(@offer.course.sign, @state.lit, @offer.word) }
 
 // What counts is what the survivors spell, so a twin of a pink letter can stand in for it.
 pub fn Game.outcome(self) -> Outcome? {
-  claim (result is none) == not @run.is_over()
-  claim (result == :won) == (@run.spark is :home and @reading().bytes == letters_of(@offer.word))
+  claim (result is none) == not @state.is_over()
+  claim (result == :won) == (@state.spark is :home and @reading().bytes == letters_of(@offer.word))
   claim (result is some(:won | :spelled_but_fell))
-    == (@run.is_over()
-      and survivors(@offer.course.sign.characters(), @run.lit) == letters_of(@offer.word))
+    == (@state.is_over()
+      and survivors(@offer.course.sign.characters(), @state.lit) == letters_of(@offer.word))
 
   // A player who did as the colors said is never told that they lost.
-  claim if @run.spark is :home and @run.lit == @offer.course.pink { result == :won }
+  claim if @state.spark is :home and @state.lit == @offer.course.pink { result == :won }
 
-  if not @run.is_over() { return none }
-  outcome_of(@reading().bytes == letters_of(@offer.word), @run.spark is :home)
+  if not @state.is_over() { return none }
+  outcome_of(@reading().bytes == letters_of(@offer.word), @state.spark is :home)
 }
 
 table outcome_of(is_spelled: Bool, is_home: Bool) -> Outcome {
@@ -132,7 +132,7 @@ table outcome_of(is_spelled: Bool, is_home: Bool) -> Outcome {
 
 pub fn Game.left_to_burn(self) -> Int {
   var count = 0
-  for place, is_lit in @run.lit {
+  for place, is_lit in @state.lit {
     if is_lit and not @offer.course.pink[place] { count += 1 }
   }
 
@@ -142,10 +142,10 @@ pub fn Game.left_to_burn(self) -> Int {
 pub fn Game.situation(self) -> Situation {
   course = @offer.course
   if @ticks == 0 { return :waiting }
-  if not @offer.places.all(place => @run.is_untouched(place)) { return :touched_pink }
-  :riding(ride) = @run.spark else return :in_the_air
-  if @run.has_skipped_blue(course) { return :skipped_blue }
-  if ride.foothold is :letter(place) and course.can_arc(place, place + 1, @run.lit) {
+  if not @offer.places.all(place => @state.is_untouched(place)) { return :touched_pink }
+  :riding(ride) = @state.spark else return :in_the_air
+  if @state.has_skipped_blue(course) { return :skipped_blue }
+  if ride.foothold is :letter(place) and course.can_arc(place, place + 1, @state.lit) {
     return :running
   }
 
@@ -159,10 +159,10 @@ pub fn route_wins(offer: Frozen<Offer>, is_slow: Bool) -> Bool {
   var game = Game(offer)
   for tick in 0..offer.route.size {
     invariant identical(game.offer, offer)
-    invariant identical(game.run, replay.given(offer.course, offer.route).after(tick).run)
-    invariant game.run.is_over() or game.ticks == tick
+    invariant identical(game.state, replay.given(offer.course, offer.route).after(tick).state)
+    invariant game.state.is_over() or game.ticks == tick
 
-    if game.run.is_over() { continue }
+    if game.state.is_over() { continue }
     game.advance(Move { input: game.next_in_route() else return false, is_slow })
   }
 

@@ -31,7 +31,7 @@ test "a spark that can't go back keeps its trail" {
   offer = offer_of("Mam", "a")
   inputs = offer.route[..120]
   game = played(offer, as_moves(inputs + [go_back]))
-  expect game.run.spark is :flying(_) and game.run.lit == [false, true, true]
+  expect game.state.spark is :flying(_) and game.state.lit == [false, true, true]
   expect game.trail == played(offer, as_moves(inputs + [Input {}])).trail and not game.went_back
 }
 
@@ -42,7 +42,9 @@ expect route_wins(offer_of("Golden Horse Motel", "go home"), true)
 fn hops(offer: Frozen<Offer>, goals: [Goal]) -> List<Move> {
   var moves = List<Move>()
   for goal in goals {
-    moves += as_moves(find_jump(played(offer, moves).run, goal, offer.course) else panic("no jump"))
+    moves += as_moves(
+      find_jump(played(offer, moves).state, goal, offer.course) else panic("no jump")
+    )
   }
 
   moves
@@ -75,11 +77,11 @@ test "the game knows when to run on, when to jump, and when a letter was missed"
 test "a player who stops on the last blue letter of “steel” can still reach the star" {
   offer = offer_of("Starlite Motel", "steel")
   var game = Game(offer)
-  while game.run.spark.letter() != 10 { game.advance(Move { input: offer.route[game.ticks] }) }
+  while game.state.spark.letter() != 10 { game.advance(Move { input: offer.route[game.ticks] }) }
   for _ in 0..30 { game.advance(Move { input: Input {} }) }
 
   last_bracket = Goal.foothold(:bracket(offer.course.brackets.size - 1))
   expect [Goal.star, last_bracket].any(goal => {
-    goal.x(offer.course) > game.trail[0].x and find_jump(game.run, goal, offer.course) is not none
+    goal.x(offer.course) > game.trail[0].x and find_jump(game.state, goal, offer.course) is not none
   })
 }

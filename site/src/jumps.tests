@@ -2,7 +2,7 @@ import ./run { replay }
 import ./sign { Sign }
 
 fn to_first_letter(course: Course) -> List<Input> {
-  find_jump(Run(course), :foothold(:letter(0)), course) else panic("no first jump")
+  find_jump(RunState(course), :foothold(:letter(0)), course) else panic("no first jump")
 }
 
 test "a jump that's found clears a letter in the air" {
@@ -28,7 +28,7 @@ test "an arc reaches the next letter of a word, but not the next word" {
 test "a jump that's found still works five ticks early or late" {
   course = Course(Sign("go"), [0])
   goal = Goal.foothold(:letter(1))
-  inputs = find_jump(Run(course), goal, course) else panic("no jump")
+  inputs = find_jump(RunState(course), goal, course) else panic("no jump")
   takeoff = inputs.find_where(input => input.jumps) else panic("no takeoff")
   mistimed = replay(course, holding(:forward, takeoff + each(-5..=5)))
   expect fly(mistimed, goal, course) is not none

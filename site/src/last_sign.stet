@@ -15,12 +15,12 @@ pub fn keep(link: Link) {
   // If there's no room for the new run, the old one mustn't pass for it.
   @saved_run.set("")
   @saved.set(link.card.query())
-  if link.recording is some(run) { @saved_run.set(run.game.tape.text()) }
+  if link.recording is some(recording) { @saved_run.set(recording.game.tape.text()) }
 }
 
 pub fn put_up() {
   had_run = @saved_run.found is not none or @saved_run.is_unreadable
-  @shown = WonSign.read(@saved.value, run: if had_run { @saved_run.value } else { none })
+  @shown = WonSign.read(@saved.value, run_text: if had_run { @saved_run.value } else { none })
 
   // The button that had the focus goes with the menu.
   Window.focus("stage")

@@ -13,10 +13,10 @@ pub type Link {
   pub readonly is_run_lost: Bool = false,
 }
   // The run wins this sign's message, and leaves just these letters lit.
-  claim if @recording is some(run) {
-    run.game.offer.course.sign.characters() == @card.sign.characters()
-      and run.game.offer.word == @card.message
-      and run.game.run.lit == @card.lit
+  claim if @recording is some(recording) {
+    recording.game.offer.course.sign.characters() == @card.sign.characters()
+      and recording.game.offer.word == @card.message
+      and recording.game.state.lit == @card.lit
       and not @is_run_lost
   }
   claim @recording is none or query_of(@card, @recording).size <= 2000
@@ -26,8 +26,8 @@ pub fn Link.picture(take card: Postcard) -> Link { Link { card } }
 pub fn Link.of_win(game: Game) -> Link { carrying(game.postcard(), Recording.of(game)) }
 
 // Puts a sign together with the text of its run, if it came with one.
-pub fn Link.read(card: Postcard, run: Text?) -> Link {
-  carrying(card, read_run(run else return Link.picture(card), card))
+pub fn Link.read(card: Postcard, run_text: Text?) -> Link {
+  carrying(card, read_run(run_text else return Link.picture(card), card))
 }
 
 pub fn Link.from_query(query: Str) -> Link? {
@@ -38,17 +38,18 @@ pub fn Link.query(self) -> Text { query_of(@card, @recording) }
 
 fn query_of(card: Postcard, recording: Recording?) -> Text {
   var query = card.query()
-  if recording is some(run) { url.add_param(edit query, "run", run.game.tape.text()) }
+  if recording is some(kept) { url.add_param(edit query, "run", kept.game.tape.text()) }
   query
 }
 
 fn carrying(card: Postcard, recording: Recording?) -> Link {
-  proved require if recording is some(run) {
-    run.game.offer.course.sign.characters() == card.sign.characters()
-      and run.game.offer.word == card.message
+  proved require if recording is some(won) {
+    won.game.offer.course.sign.characters() == card.sign.characters()
+      and won.game.offer.word == card.message
   }
 
-  is_kept = recording?.game.run.lit == card.lit and query_of(card, recording).size <= longest_query
+  is_kept =
+    recording?.game.state.lit == card.lit and query_of(card, recording).size <= longest_query
   if is_kept { Link { card, recording } } else { Link { card, is_run_lost: true } }
 }
 

@@ -2,7 +2,7 @@
 import ./course { Course }
 import ./fairness { shows_every_jump }
 import ./route
-import ./run { Run, replay }
+import ./run { RunState, replay }
 import ./sign { Sign }
 import ./spark { Input }
 import ./spelling { find_places, letters_of, picked_letters_survive, picks_out, survivors }
@@ -33,8 +33,8 @@ pub type Offer {
   // Wherever the route jumps, a run from the start of that rail turns the line green.
   claim shows_every_jump(@route, @course)
 
-fn finishes_with_just(places: [Int], run: Run) -> Bool {
-  run.spark is :home and every place in 0..run.lit.size { run.lit[place] == places.has(place) }
+fn finishes_with_just(places: [Int], state: RunState) -> Bool {
+  state.spark is :home and every place in 0..state.lit.size { state.lit[place] == places.has(place) }
 }
 
 pub fn Offer.find(sign: Sign, word: Str) -> Offer {

@@ -12,11 +12,11 @@ expect Offer.find(Sign("motel"), "mo tel") fails Refusal.not_shorter
 
 // Plays the route, and lists the letters that the spark was on, in order.
 fn letters_visited(offer: Offer) -> Text {
-  var run = Run(offer.course), visited = ""
+  var state = RunState(offer.course), visited = ""
   for input in offer.route {
-    before = run.spark.letter()
-    run.step(input, offer.course)
-    if run.spark.letter() is some(place) and place != before {
+    before = state.spark.letter()
+    state.step(input, offer.course)
+    if state.spark.letter() is some(place) and place != before {
       visited.push_char(Char(offer.course.sign.letters[place].character))
     }
   }
@@ -25,8 +25,8 @@ fn letters_visited(offer: Offer) -> Text {
 }
 
 // Returns none for a spark that's in the air or has fallen.
-fn resting_place(run: Run) -> Goal? {
-  match run.spark {
+fn resting_place(state: RunState) -> Goal? {
+  match state.spark {
     :riding(ride) => :foothold(ride.foothold)
     :home => :star
     else => none
@@ -34,24 +34,24 @@ fn resting_place(run: Run) -> Goal? {
 }
 
 // Jumps, and lets go of the arrow once the spark would drift the rest of the way.
-fn jumped_toward(goal: Goal, takeoff: Run, course: Course) -> Run {
-  var run = takeoff.stepped(Input { jumps: true }, course)
-  while run.spark is :flying(flight) {
+fn jumped_toward(goal: Goal, takeoff: RunState, course: Course) -> RunState {
+  var state = takeoff.stepped(Input { jumps: true }, course)
+  while state.spark is :flying(flight) {
     is_short = flight.position.x + flight.velocity.x / air_drag < goal.x(course)
-    run.step(Input { steer: if is_short { :forward } else { :still } }, course)
+    state.step(Input { steer: if is_short { :forward } else { :still } }, course)
   }
 
-  run
+  state
 }
 
-fn lands_on(goal: Goal, takeoff: Run, course: Course) -> Bool {
+fn lands_on(goal: Goal, takeoff: RunState, course: Course) -> Bool {
   takeoff.spark is :riding(_) and resting_place(jumped_toward(goal, takeoff, course)) == goal
 }
 
 // Tries each jump up to five ticks early and late. The search does that too, but before it has
 // added the later brackets, which could be in the way.
 fn forgives_bad_timing(offer: Offer) -> Bool {
-  var moments: List<Run> = [Run(offer.course)]
+  var moments: List<RunState> = [RunState(offer.course)]
   for tick, input in offer.route { moments.push(moments[tick].stepped(input, offer.course)) }
 
   for tick, input in offer.route {
@@ -69,11 +69,11 @@ fn forgives_bad_timing(offer: Offer) -> Bool {
 
 // Lists the footholds that the route goes on to, and then the star.
 fn stops(offer: Offer) -> List<Goal> {
-  var run = Run(offer.course), goals = List<Goal>()
+  var state = RunState(offer.course), goals = List<Goal>()
   for input in offer.route {
-    before = resting_place(run)
-    run.step(input, offer.course)
-    if resting_place(run) is some(goal) and goal != before { goals.push(goal) }
+    before = resting_place(state)
+    state.step(input, offer.course)
+    if resting_place(state) is some(goal) and goal != before { goals.push(goal) }
   }
 
   goals
@@ -81,17 +81,17 @@ fn stops(offer: Offer) -> List<Goal> {
 
 // Goes back to the start of the rail, stops there, and runs at the goal. If that takes a jump, it
 // has to work at 11 ticks in a row, and `timing` says which of those to take.
-fn from_a_stand(start: Run, goal: Goal, timing: Int, course: Course) -> Run? {
-  var run = copy start, takeoffs = List<Run>()
-  while run.spark is :riding(ride) and (ride.along > 0.0 or ride.speed != 0.0) {
-    run.step(Input { steer: if ride.along > 0.0 { :back } else { :still } }, course)
+fn from_a_stand(start: RunState, goal: Goal, timing: Int, course: Course) -> RunState? {
+  var state = copy start, takeoffs = List<RunState>()
+  while state.spark is :riding(ride) and (ride.along > 0.0 or ride.speed != 0.0) {
+    state.step(Input { steer: if ride.along > 0.0 { :back } else { :still } }, course)
   }
 
   for _ in 0..300 {
-    if resting_place(run) == goal { return run }
-    if lands_on(goal, run, course) { takeoffs.push(run) } else { takeoffs.clear() }
+    if resting_place(state) == goal { return state }
+    if lands_on(goal, state, course) { takeoffs.push(state) } else { takeoffs.clear() }
     if takeoffs.size == 11 { return jumped_toward(goal, takeoffs[timing], course) }
-    run.step(Input { steer: :forward }, course)
+    state.step(Input { steer: :forward }, course)
   }
 
   none
@@ -99,32 +99,32 @@ fn from_a_stand(start: Run, goal: Goal, timing: Int, course: Course) -> Run? {
 
 // Plays the whole course as someone who stops on every foothold, and mistimes every jump.
 fn forgives_pauses(offer: Offer) -> Bool {
-  var run = Run(offer.course)
+  var state = RunState(offer.course)
   for count, goal in stops(offer) {
-    run = from_a_stand(run, goal, count % 2 * 10, offer.course) else return false
+    state = from_a_stand(state, goal, count % 2 * 10, offer.course) else return false
   }
 
-  run.spark is :home and run.lit == offer.course.pink
+  state.spark is :home and state.lit == offer.course.pink
 }
 
 // Goes all the way back and holds the arrow, to see six green ticks together before the rail's end.
-fn sees_green(start: Run, course: Course) -> Bool {
-  var run = copy start, greens = 0
-  while run.spark is :riding(ride) and ride.along > 0.0 { run.step(Input { steer: :back }, course) }
-  while run.spark is :riding(ride) and ride.along < course.rail(ride.foothold).length() {
-    greens = if aim(run, :forward, course).landing == :safe { greens + 1 } else { 0 }
+fn sees_green(start: RunState, course: Course) -> Bool {
+  var state = copy start, greens = 0
+  while state.spark is :riding(ride) and ride.along > 0.0 { state.step(Input { steer: :back }, course) }
+  while state.spark is :riding(ride) and ride.along < course.rail(ride.foothold).length() {
+    greens = if aim(state, :forward, course).landing == :safe { greens + 1 } else { 0 }
     if greens == 6 { return true }
-    run.step(Input { steer: :forward }, course)
+    state.step(Input { steer: :forward }, course)
   }
 
   false
 }
 
 fn sees_every_jump(offer: Offer) -> Bool {
-  var run = Run(offer.course)
+  var state = RunState(offer.course)
   for input in offer.route {
-    if input.jumps and not sees_green(run, offer.course) { return false }
-    run.step(input, offer.course)
+    if input.jumps and not sees_green(state, offer.course) { return false }
+    state.step(input, offer.course)
   }
 
   true

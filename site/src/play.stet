@@ -38,7 +38,7 @@ pub var drawn_beats = 0.0
 pub var camera_x = 0.0
 pub var zoom = 0.0
 
-pub live is_running = @game is some(game) and not game.run.is_over()
+pub live is_running = @game is some(game) and not game.state.is_over()
 pub live is_watching = @game is not none and @driver is :friend(_)
 
 // A friend's run keeps the pace at which it was made.
@@ -56,7 +56,7 @@ pub live line: Aim? = if @is_running
     and @driver == :player
     and @game is some(game)
     and game.situation() != :running {
-  aim(game.run, controls.steer, game.offer.course)
+  aim(game.state, controls.steer, game.offer.course)
 } else {
   none
 }
@@ -127,11 +127,11 @@ task run_ticks {
 fn tick() {
   var playing = @game else return
   driven_by = @driver
-  before = playing.run.spark
+  before = playing.state.spark
   playing.advance(Move { input: next_input(playing, driven_by), is_slow: @is_slow })
   @game = playing
   follow_spark(before, playing)
-  if playing.run.is_over() { finish(playing, driven_by) }
+  if playing.state.is_over() { finish(playing, driven_by) }
 }
 
 fn next_input(playing: Game, driven_by: Driver) -> Input {
@@ -145,7 +145,7 @@ fn next_input(playing: Game, driven_by: Driver) -> Input {
 // The camera and the sounds answer to what the spark has just done.
 fn follow_spark(before: Spark, playing: Game) {
   if playing.went_back { @camera_x = camera.cut_toward(playing.trail[0].x, @camera_x) }
-  sounds.follow(before, playing.run.spark)
+  sounds.follow(before, playing.state.spark)
 }
 
 fn finish(ended: Game, driven_by: Driver) {

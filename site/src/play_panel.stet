@@ -38,7 +38,7 @@ pub view PlayPanel(game: Game) {
     </dl>
     <p class="advice" role="status">
       match play.driver {
-        :player => "{advice(game.situation(), play.line?.cue(game.run.spark))}"
+        :player => "{advice(game.situation(), play.line?.cue(game.state.spark))}"
         :page => "These are the jumps that the page found."
         :friend(_) => "This is your friend's run."
       }

@@ -12,19 +12,19 @@ pub view PostcardPanel(link: Link) {
         if card.message.is_empty() { "Lights out" } else { "The sign says “{card.message}”" }
       </h2>
       <p role="status">"It said “{card.sign.name}”, until someone ran a spark along it."</p>
-      if link.recording is some(run) {
-        <p class="friends-time">"Your friend took {run.game.time().text()} seconds."</p>
+      if link.recording is some(recording) {
+        <p class="friends-time">"Your friend took {recording.game.time().text()} seconds."</p>
       }
       if link.is_run_lost {
         <p class="warning" role="alert">"The run in this link is damaged."</p>
       }
     </div>
     <div class="actions">
-      if link.recording is some(run) {
-        <button on.click={sharing.watch(run)}>
+      if link.recording is some(recording) {
+        <button on.click={sharing.watch(recording)}>
           <Icon name={icons.play}/>"Watch the run"
         </button>
-        <button class="primary" on.click={sharing.race(card, run)}>
+        <button class="primary" on.click={sharing.race(card, recording)}>
           <Icon name={icons.flag}/>"Race it"
         </button>
       }

@@ -5,7 +5,7 @@ import ./tape { Move }
 test "a recording has the time that its moves take, in slow motion too" {
   (text, time) = each((mam_run(510), "8.5"), (mam_run(480, slow_ticks: 120), "10.0"))
   game = Recording.read(text, offer_of("Mam", "a"))?.game else panic("it wasn't read")
-  expect game.time().text() == time and game.run.lit == [false, true, false]
+  expect game.time().text() == time and game.state.lit == [false, true, false]
 }
 
 test "a win reads back as the very same game, wherever slow motion was on" (switches: List<Bool>) {

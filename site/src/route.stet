@@ -4,7 +4,7 @@ import ./course { Course, bracket }
 import ./jumps { Goal, find_arc, find_jump }
 import ./point { Point }
 import ./rail { Rail, reach }
-import ./run { Run }
+import ./run { RunState }
 import ./spark { Input }
 
 const bracket_length = 120.0
@@ -19,7 +19,7 @@ const nudges = [0.0, -40.0, 40.0, -80.0, -120.0, -160.0, -200.0, -240.0]
 
 pub data Plan { brackets: List<Rail>, inputs: List<Input> }
 
-type Planner { course: Course, run: Run, inputs: List<Input> = [] }
+type Planner { course: Course, state: RunState, inputs: List<Input> = [] }
 
 // Plans to visit each blue letter, from left to right, and then the star.
 pub fn plan(take course: Course) -> Plan? {
@@ -30,7 +30,7 @@ pub fn plan(take course: Course) -> Plan? {
 
   goals.push(:star)
 
-  var planner = Planner { run: Run(course), course }
+  var planner = Planner { state: RunState(course), course }
   for goal in goals {
     while not planner.reach(goal) {
       if not planner.add_bracket_toward(goal) { return none }
@@ -41,15 +41,15 @@ pub fn plan(take course: Course) -> Plan? {
 }
 
 fn Planner.reach(edit self, goal: Goal) -> Bool {
-  inputs = find_arc(@run, goal, @course) else find_jump(@run, goal, @course) else return false
-  for input in inputs { @run.step(input, @course) }
+  inputs = find_arc(@state, goal, @course) else find_jump(@state, goal, @course) else return false
+  for input in inputs { @state.step(input, @course) }
   @inputs.extend(inputs)
   true
 }
 
 // Adds a bracket and moves the spark to it. Each is further right than the last, so planning ends.
 fn Planner.add_bracket_toward(edit self, goal: Goal) -> Bool {
-  :riding(ride) = @run.spark else return false
+  :riding(ride) = @state.spark else return false
   start = Goal.foothold(ride.foothold).x(@course)
   shortest_stride = if ride.foothold is :bracket(_) { bracket_length + 20.0 } else { 1.0 }
   gap = goal.x(@course) - start

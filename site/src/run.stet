@@ -1,19 +1,20 @@
-// One attempt at a course. This is the only code that can put a letter out.
+// A run is one attempt at a course. This is the only code that can put a letter out.
 import ./course { Course }
 import ./spark { Input, Spark, at_the_start }
 
-pub type Run { pub readonly spark: Spark, pub readonly lit: List<Bool> }
+// This is how a run stands at one tick. A whole run that was won is a Recording.
+pub type RunState { pub readonly spark: Spark, pub readonly lit: List<Bool> }
   // A dark letter never supports the spark.
   claim if @spark.letter() is some(place) { @lit.get(place) == true }
 
-pub fn Run.new(course: Course) -> Run {
+pub fn RunState.new(course: Course) -> RunState {
   claim result.lit.size == course.sign.letters.size
   claim every place in 0..result.lit.size { result.is_untouched(place) }
 
-  Run { spark: at_the_start, lit: List.filled(course.sign.letters.size, true) }
+  RunState { spark: at_the_start, lit: List.filled(course.sign.letters.size, true) }
 }
 
-pub fn Run.step(edit self, input: Input, course: Course) {
+pub fn RunState.step(edit self, input: Input, course: Course) {
   claim @lit.size == old @lit.size
   claim identical(@spark, (old @spark).next(input, course, old @lit))
 
@@ -47,21 +48,21 @@ pub fn Run.step(edit self, input: Input, course: Course) {
 }
 
 // This is `step` in a form that a claim can use.
-pub fn Run.stepped(self, input: Input, course: Course) -> Run {
-  var run = copy self
-  run.step(input, course)
-  run
+pub fn RunState.stepped(self, input: Input, course: Course) -> RunState {
+  var state = copy self
+  state.step(input, course)
+  state
 }
 
-pub fn Run.is_untouched(self, place: Int) -> Bool {
+pub fn RunState.is_untouched(self, place: Int) -> Bool {
   @lit.get(place) == true and @spark.letter() != place
 }
 
-pub fn Run.is_over(self) -> Bool { @spark is :home | :fallen(_) }
+pub fn RunState.is_over(self) -> Bool { @spark is :home | :fallen(_) }
 
 // Says whether the spark has gone past a blue letter that's still lit. In the air, that goes
 // by where it took off.
-pub fn Run.has_skipped_blue(self, course: Course) -> Bool {
+pub fn RunState.has_skipped_blue(self, course: Course) -> Bool {
   spark = if @spark is :flying(flight) { Spark.riding(flight.takeoff) } else { @spark }
   x = spark.position(course).x
   for place, letter in course.sign.letters {
@@ -73,8 +74,8 @@ pub fn Run.has_skipped_blue(self, course: Course) -> Bool {
 }
 
 // Plays a course from its start, with one input for each tick.
-pub fn replay(course: Course, inputs: [Input]) -> Run {
-  var run = Run(course)
-  for input in inputs { run.step(input, course) }
-  run
+pub fn replay(course: Course, inputs: [Input]) -> RunState {
+  var state = RunState(course)
+  for input in inputs { state.step(input, course) }
+  state
 }

@@ -12,10 +12,10 @@ fn onto_first_letter() -> List<Input> {
 
 test "a letter stays lit under the spark, and goes dark when it jumps" {
   course = Course(Sign("mo"), [])
-  var run = replay(course, onto_first_letter())
-  expect run.spark.letter() == 0 and run.lit == [true, true]
-  run.step(Input { jumps: true }, course)
-  expect run.lit == [false, true]
+  var state = replay(course, onto_first_letter())
+  expect state.spark.letter() == 0 and state.lit == [true, true]
+  state.step(Input { jumps: true }, course)
+  expect state.lit == [false, true]
 }
 
 test "jumping straight up from a letter ends in a fall through it" {
@@ -24,8 +24,8 @@ test "jumping straight up from a letter ends in a fall through it" {
 }
 
 test "running through a word burns every letter but the one underfoot" {
-  run = replay(Course(Sign("mot"), []), onto_first_letter() + holding(:forward, 600))
-  expect run.spark.letter() == 2 and run.lit == [false, false, true]
+  state = replay(Course(Sign("mot"), []), onto_first_letter() + holding(:forward, 600))
+  expect state.spark.letter() == 2 and state.lit == [false, false, true]
 }
 
 test "however the keys are mashed, every jump comes down" (presses: List<(Input, u8)>) {
@@ -35,8 +35,8 @@ test "however the keys are mashed, every jump comes down" (presses: List<(Input,
   expect replay(course, inputs + holding(:still, 180)).spark is not :flying(_)
 }
 
-fn is_at_rest_at_start(run: Run, foothold: Foothold) -> Bool {
-  run.spark is :riding(ride)
+fn is_at_rest_at_start(state: RunState, foothold: Foothold) -> Bool {
+  state.spark is :riding(ride)
     and ride.foothold == foothold
     and ride.along == 0.0
     and ride.speed == 0.0
@@ -44,13 +44,13 @@ fn is_at_rest_at_start(run: Run, foothold: Foothold) -> Bool {
 
 test "going back along a tube burns nothing, whatever else is pressed" (steer: Steer, jumps: Bool) {
   course = Course(Sign("mot"), [])
-  var run = replay(course, onto_first_letter())
-  while run.spark.letter() == 0 { run.step(Input { steer: :forward }, course) }
+  var state = replay(course, onto_first_letter())
+  while state.spark.letter() == 0 { state.step(Input { steer: :forward }, course) }
   for input in holding(:forward, 20) + [Input { steer, jumps, asks_to_go_back: true }] {
-    run.step(input, course)
+    state.step(input, course)
   }
 
-  expect is_at_rest_at_start(run, :letter(1)) and run.lit == [false, true, true]
+  expect is_at_rest_at_start(state, :letter(1)) and state.lit == [false, true, true]
 }
 
 test "in the air, the spark goes back to the bracket that it jumped from" {
@@ -60,14 +60,14 @@ test "in the air, the spark goes back to the bracket that it jumped from" {
   expect is_at_rest_at_start(replay(course, holding(:forward, 30) + jump + [go_back]), :bracket(0))
 
   onto_second = holding(:forward, 30) + jump + holding(:forward, 15) + holding(:still, 60)
-  run = replay(course, onto_second + jump + [go_back])
-  expect is_at_rest_at_start(run, :bracket(1)) and run.lit == [true, true, true]
+  state = replay(course, onto_second + jump + [go_back])
+  expect is_at_rest_at_start(state, :bracket(1)) and state.lit == [true, true, true]
 }
 
 test "after a jump from a tube, going back changes nothing, since that letter is dark" {
   course = Course(Sign("m"), [])
   jump = onto_first_letter() + [Input { jumps: true }]
   ticks = each(1, 20, 120)
-  run = replay(course, jump + List.filled(ticks, go_back))
-  expect run == replay(course, jump + holding(:still, ticks)) and run.lit == [false]
+  state = replay(course, jump + List.filled(ticks, go_back))
+  expect state == replay(course, jump + holding(:still, ticks)) and state.lit == [false]
 }

@@ -15,7 +15,7 @@ pub view Sparkle(game: Game, position: Point) {
   }
   <g
     id="spark"
-    class.flying={game.run.spark is :flying(_)}
+    class.flying={game.state.spark is :flying(_)}
     transform="translate({position.x.to_fixed(1)} {position.y.to_fixed(1)})"
   >
     <radialGradient id="spark-light">

@@ -10,9 +10,9 @@ pub type WonSign { pub readonly link: Link, pub readonly course: Course }
   claim @course.pink.size == @link.card.lit.size
 
 // A link is forgiven a message that its letters don't spell, but here that's a sign of damage.
-pub fn WonSign.read(stored: Str, run: Text? = none) -> WonSign? {
+pub fn WonSign.read(stored: Str, run_text: Text? = none) -> WonSign? {
   card = try Postcard.from_query(stored)
   if card.query() != stored { return none }
   offer = Offer.find(card.sign, card.message) catch _ { return none }
-  WonSign { link: Link.read(card, run), course: offer.course }
+  WonSign { link: Link.read(card, run_text), course: offer.course }
 }
