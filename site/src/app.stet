@@ -4,11 +4,9 @@ import widgets/toasts
 import ./best_times
 import ./camera
 import ./controls
-import ./course { Course }
 import ./game { Game }
 import ./keys
 import ./last_sign
-import ./menu
 import ./menu_panel { MenuPanel }
 import ./options { Options }
 import ./play
@@ -17,6 +15,7 @@ import ./postcard_panel { PostcardPanel }
 import ./result_panel { LastSignPanel, ResultPanel }
 import ./rival_sparkle { RivalMarker, RivalSparkle }
 import ./scene { Scene }
+import ./screen
 import ./sharing
 import ./sparkle { AimLine, Sparkle }
 
@@ -53,39 +52,12 @@ spec fn ends_on_players_move(won: Game) -> Bool {
 
 const config = site.Config { base: "./" }
 
-live offer = play.game?.offer else menu.chosen
-live friends_link = if play.is_watching { none } else { sharing.received }
-live postcard = @friends_link?.card else last_sign.shown?.link.card
-
-live course = @friends_link?.card.course()
-  else last_sign.shown?.course
-  else @offer?.course
-  else Course(menu.sign, [])
-
-live lit = @postcard?.lit else play.game?.state.lit else @course.pink.map(_ => true)
-live outcome = play.game?.outcome()
-
-// The browser's Back button can return to a friend's sign from a game, or from the last sign.
-task make_way_for_postcard {
-  run while sharing.received is not none
-
-  play.leave()
-  last_sign.put_away()
-}
-
-// Back or Forward can also leave a link while its run is playing.
-task stop_watching {
-  run while play.is_watching and sharing.received is none
-
-  play.leave()
-}
-
 view Page() {
   <main
     class="dark"
-    class.running={play.is_running}
-    class.finished={@outcome is not none or @postcard is not none}
-    class.received={sharing.received is not none and not sharing.has_watched}
+    class.running={screen.current is :playing(_)}
+    class.finished={screen.is_finished}
+    class.received={screen.current is :friends_sign(_) and not sharing.has_watched}
     on.keydown={keys.press(event)}
     on.keyup={keys.release(event)}
   >
@@ -103,15 +75,15 @@ view Page() {
 }
 
 view Stage() {
-  live frame = camera.following(play.camera_x, play.zoom, @course)
+  live frame = camera.following(play.camera_x, play.zoom, screen.course)
 
   <Scene
-    course={@course}
-    lit={@lit}
-    is_star_lit={@outcome is some(:won | :misspelled) or @postcard is not none}
+    course={screen.course}
+    lit={screen.lit}
+    is_star_lit={screen.is_star_lit}
     frame={@frame}
   >
-    if play.is_running and play.game is some(game) {
+    if screen.current is :playing(game) {
       if play.rival is some(rival) {
         <RivalSparkle label={rival.owner.label} position={rival.position(play.drawn_beats)}/>
       }
@@ -119,7 +91,7 @@ view Stage() {
       <Sparkle game={game} position={play.spark_position}/>
     }
   </Scene>
-  if play.is_running and play.rival is some(rival) {
+  if screen.current is :playing(_) and play.rival is some(rival) {
     <RivalMarker
       label={rival.owner.label}
       position={rival.position(play.drawn_beats)}
@@ -129,17 +101,11 @@ view Stage() {
 }
 
 view Panel() {
-  if @friends_link is some(link) {
-    <PostcardPanel link={link}/>
-  } else if last_sign.shown is some(won) {
-    <LastSignPanel link={won.link}/>
-  } else if play.game is some(game) {
-    if @outcome is some(outcome) {
-      <ResultPanel game={game} outcome={outcome}/>
-    } else {
-      <PlayPanel game={game}/>
-    }
-  } else {
-    <MenuPanel/>
+  match screen.current {
+    :menu => <MenuPanel/>
+    :playing(game) => <PlayPanel game={game}/>
+    :result(game, outcome) => <ResultPanel game={game} outcome={outcome}/>
+    :friends_sign(link) => <PostcardPanel link={link}/>
+    :last_sign(won) => <LastSignPanel link={won.link}/>
   }
 }
