@@ -5,6 +5,7 @@ import ./postcard { Postcard }
 import ./run { RunState, replay }
 import ./spark { Input }
 import ./spelling { letters_of, survivors }
+import ./stride { take_stride }
 import ./tape { Move, Tape }
 import ./times { Time, beats_per_tick }
 import ./course { Course }
@@ -76,19 +77,13 @@ pub fn Game.advance(edit self, move: Move) {
   claim @time().beats >= old @time().beats
 
   input = @accepted(move.input) else return
-  @went_back = @state.spark.way_back(input) is not none
-  @state.step(input, @offer.course)
+  stride = take_stride(edit @state, @trail[0], input, @offer.course)
   @ticks += 1
   @tape.add(Move { ..move, input })
-
-  // The spark doesn't pass through anything on its way back, so it leaves no streak.
-  position = @state.spark.position(@offer.course)
-  if @went_back {
-    @trail.fill(position)
-  } else {
-    @trail.insert(0, position)
-    @trail.truncate(trail_ticks)
-  }
+  @went_back = stride.went_back
+  if @went_back { @trail.fill(stride.from) }
+  @trail.insert(0, stride.to)
+  @trail.truncate(trail_ticks)
 }
 
 // Returns as much of an input as counts. A game waits for its first move, which can't go back.

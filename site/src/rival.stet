@@ -1,31 +1,30 @@
 // A rival is a run that's over. It only says where that run was, so it can't touch the player's.
-import ./game { Game }
 import ./point { Point }
 import ./recording { Recording }
-import ./times { Time, tenths_text }
+import ./run { RunState }
+import ./stride { Stride, take_stride }
+import ./times { Time, beats_per_tick, tenths_text }
 
 pub table Owner | label: Str {
   friend        | "Friend"
   best          | "Your best"
 }
 
-// This is the spark's movement in one tick, and the beats of the clock at which it begins and ends.
-data Stride { from: Point, to: Point, begins: F64, ends: F64 }
+// A stride, with the beats of the clock at which it begins and ends.
+data Leg { stride: Stride, begins: Int, ends: Int }
 
-pub type Rival { pub readonly owner: Owner, pub readonly recording: Recording, path: List<Stride> }
+pub type Rival { pub readonly owner: Owner, pub readonly recording: Recording, path: List<Leg> }
 
-// The run is played again as a game, so the rival moves just as that game's spark was drawn.
 pub fn Rival.new(owner: Owner, recording: Recording) -> Rival {
-  var game = Game(recording.game.offer), path = List<Stride>()
+  course = recording.game.offer.course
+  var state = RunState(course), path = List<Leg>()
+  var position = state.spark.position(course), begins = 0
   for move in recording.game.tape.moves() {
-    begins = F64(game.time().beats)
-    game.advance(move)
-    path.push(Stride {
-      from: game.trail[1],
-      to: game.trail[0],
-      begins,
-      ends: F64(game.time().beats),
-    })
+    stride = take_stride(edit state, position, move.input, course)
+    ends = begins + beats_per_tick(move.is_slow)
+    path.push(Leg { stride, begins, ends })
+    position = stride.to
+    begins = ends
   }
 
   Rival { owner, recording, path }
@@ -35,9 +34,9 @@ pub fn Rival.new(owner: Owner, recording: Recording) -> Rival {
 pub fn Rival.position(self, beats: F64) -> Point {
   now = beats.clamp(0.0, F64(@recording.game.time().beats))
 
-  // Where two strides meet it's at the end of the first, since the second may begin further back.
-  stride = @path[@path.partition_point(earlier => earlier.ends < now)]
-  stride.from.toward(stride.to, (now - stride.begins) / (stride.ends - stride.begins))
+  // Where two legs meet it's at the end of the first, since the second may begin further back.
+  leg = @path[@path.partition_point(earlier => F64(earlier.ends) < now)]
+  leg.stride.from.toward(leg.stride.to, (now - F64(leg.begins)) / F64(leg.ends - leg.begins))
 }
 
 pub fn Rival.comparison(self, players: Time) -> Text {

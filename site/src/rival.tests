@@ -1,3 +1,4 @@
+import ./game { Game }
 import ./link { Link }
 import ./samples { mam_query, mam_with }
 
