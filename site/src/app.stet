@@ -11,8 +11,8 @@ import ./menu_panel { MenuPanel }
 import ./options { Options }
 import ./play
 import ./play_panel { PlayPanel }
-import ./postcard_panel { PostcardPanel }
-import ./result_panel { LastSignPanel, ResultPanel }
+import ./postcard_panel { LastSignPanel, PostcardPanel }
+import ./result_panel { ResultPanel }
 import ./rival_sparkle { RivalMarker, RivalSparkle }
 import ./scene { Scene }
 import ./screen

@@ -1,21 +1,10 @@
-// What's under the sign once a run is over, and when the player's last sign is put up again.
-import icons { Icon }
+// What's under the sign once a run is over.
 import ./best_times { BestTime }
 import ./game { Game, Outcome }
-import ./last_sign
 import ./link { Link }
 import ./play
 import ./play_panel { StartOver }
-import ./sharing
-
-fn headline(game: Game, outcome: Outcome) -> Text {
-  match outcome {
-    :won | :spelled_but_fell => "The sign says “{game.offer.word}”"
-    :misspelled if game.reading().is_empty() => "Lights out"
-    :misspelled => "The sign says “{game.reading()}”"
-    :fell => "The spark fell"
-  }
-}
+import ./postcard_panel { ShareButtons, headline }
 
 fn verdict(game: Game, outcome: Outcome) -> Text {
   time = game.time().text()
@@ -41,7 +30,7 @@ pub view ResultPanel(game: Game, outcome: Outcome) {
 
   <div class="result-panel">
     <div>
-      <h2>{headline(game, outcome)}</h2>
+      <h2>if outcome == :fell { "The spark fell" } else { {headline(game.postcard())} }</h2>
       <p role="status">
         {verdict(game, outcome)}
         if outcome == :won and play.rival is some(rival) {
@@ -65,26 +54,4 @@ pub view ResultPanel(game: Game, outcome: Outcome) {
       <button on.click={play.leave()}>"Change the sign"</button>
     </div>
   </div>
-}
-
-pub view LastSignPanel(link: Link) {
-  <div class="result-panel">
-    <div>
-      <h2>"The sign says “{link.card.message}”"</h2>
-      <p role="status">"It said “{link.card.sign.name}”, until you ran a spark along it."</p>
-    </div>
-    <div class="actions">
-      <ShareButtons link={link} is_primary={true}/>
-      <button on.click={last_sign.put_away()}>"Back to the menu"</button>
-    </div>
-  </div>
-}
-
-view ShareButtons(link: Link, is_primary: Bool) {
-  <button class.primary={is_primary} on.click={sharing.copy_link(link)}>
-    <Icon name={icons.link}/>"Copy link"
-  </button>
-  <button on.click={sharing.save_picture(link.card)}>
-    <Icon name={icons.download}/>"Save picture"
-  </button>
 }
