@@ -1,6 +1,7 @@
 // Sends a burned sign to a friend, and receives one.
 import browser
 import router
+import url
 import widgets/toasts
 import ./camera
 import ./link { Link }
@@ -18,8 +19,9 @@ pub live received = Link.from_query(@query)
 // Someone who has seen the sign burn for real isn't shown it burning down again.
 pub var has_watched = false
 
+// An address with no name in it was never a link, and so isn't a damaged one.
 task report_damaged_link {
-  if router.query("name") is not none and @received is none {
+  if url.find_param(@query, "name") is not none and @received is none {
     toasts.show("That link is damaged, so here's a fresh sign.", kind: :warning)
   }
 }
