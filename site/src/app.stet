@@ -77,12 +77,7 @@ view Page() {
 view Stage() {
   live frame = camera.following(play.camera_x, play.zoom, screen.course)
 
-  <Scene
-    course={screen.course}
-    lit={screen.lit}
-    is_star_lit={screen.is_star_lit}
-    frame={@frame}
-  >
+  <Scene course={screen.course} lit={screen.lit} is_star_lit={screen.is_star_lit} frame={@frame}>
     if screen.current is :playing(game) {
       if play.rival is some(rival) {
         <RivalSparkle label={rival.owner.label} position={rival.position(play.drawn_beats)}/>

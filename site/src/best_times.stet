@@ -39,7 +39,9 @@ fn BestTimes.improve(edit self, key: Str, time: Time) -> Bool {
 }
 
 fn best_run(stored: Str, offer: Frozen<Offer>, best: Time?) -> Recording? {
-  claim if result is some(recording) { identical(recording.game.offer, offer) and recording.game.time() == best }
+  claim if result is some(recording) {
+    identical(recording.game.offer, offer) and recording.game.time() == best
+  }
 
   recording = try Recording.read(stored, offer)
   if recording.game.time() == best { recording } else { none }
@@ -55,7 +57,9 @@ view RaceButton(offer: Frozen<Offer>, on.race: Recording) {
   live recording = best_run(@stored.value, offer, @saved.value.best(key_of(offer.value)))
 
   if @recording is some(recording) {
-    <button type="button" on.click={on.race(recording)}><Icon name={icons.flag}/>"Race your best"</button>
+    <button type="button" on.click={on.race(recording)}>
+      <Icon name={icons.flag}/>"Race your best"
+    </button>
   }
 }
 

@@ -11,8 +11,8 @@ pub const left_edge = -290.0
 // Each case has a position in the sign's letters, or in the course's brackets.
 pub type Foothold = letter(Int) | bracket(Int)
 
-// A pink letter has to survive, and the rest are blue and have to be burned. The spark starts on the
-// first bracket.
+// A pink letter has to survive, and the rest are blue and have to be burned. The spark starts on
+// the first bracket.
 pub data Course { sign: Sign, pink: List<Bool>, brackets: List<Rail> }
 
 pub fn Course.new(take sign: Sign, pink_places: [Int]) -> Course {

@@ -34,7 +34,8 @@ pub type Offer {
   claim shows_every_jump(@route, @course)
 
 fn finishes_with_just(places: [Int], state: RunState) -> Bool {
-  state.spark is :home and every place in 0..state.lit.size { state.lit[place] == places.has(place) }
+  state.spark is :home
+    and every place in 0..state.lit.size { state.lit[place] == places.has(place) }
 }
 
 pub fn Offer.find(sign: Sign, word: Str) -> Offer {

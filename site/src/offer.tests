@@ -110,7 +110,10 @@ fn forgives_pauses(offer: Offer) -> Bool {
 // Goes all the way back and holds the arrow, to see six green ticks together before the rail's end.
 fn sees_green(start: RunState, course: Course) -> Bool {
   var state = copy start, greens = 0
-  while state.spark is :riding(ride) and ride.along > 0.0 { state.step(Input { steer: :back }, course) }
+  while state.spark is :riding(ride) and ride.along > 0.0 {
+    state.step(Input { steer: :back }, course)
+  }
+
   while state.spark is :riding(ride) and ride.along < course.rail(ride.foothold).length() {
     greens = if aim(state, :forward, course).landing == :safe { greens + 1 } else { 0 }
     if greens == 6 { return true }

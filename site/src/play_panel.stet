@@ -20,13 +20,13 @@ table instruction(cue: Cue) -> Str {
 }
 
 table general_advice(situation: Situation) -> Str {
-  :waiting        => "Run and jump to the star. Touch every blue letter, and no pink one."
-  :running        => "Keep running. The spark arcs to the next blue letter by itself."
-  :must_jump      => "Run on, and jump when the dotted line is green."
-  :at_the_end     => "You've run out of room. Press ↓ to go back for a run-up."
-  :in_the_air     => "Steer in the air, or let go to drop."
+  :waiting      => "Run and jump to the star. Touch every blue letter, and no pink one."
+  :running      => "Keep running. The spark arcs to the next blue letter by itself."
+  :must_jump    => "Run on, and jump when the dotted line is green."
+  :at_the_end   => "You've run out of room. Press ↓ to go back for a run-up."
+  :in_the_air   => "Steer in the air, or let go to drop."
   :touched_pink => "That pink letter is lost. Start over, or see what else you can spell."
-  :skipped_blue  => "There's a blue letter still lit behind you."
+  :skipped_blue => "There's a blue letter still lit behind you."
 }
 
 pub view PlayPanel(game: Game) {

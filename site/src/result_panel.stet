@@ -30,7 +30,9 @@ pub view ResultPanel(game: Game, outcome: Outcome) {
 
   <div class="result-panel">
     <div>
-      <h2>if outcome == :fell { "The spark fell" } else { {headline(game.postcard())} }</h2>
+      <h2>
+        if outcome == :fell { "The spark fell" } else { {headline(game.postcard())} }
+      </h2>
       <p role="status">
         {verdict(game, outcome)}
         if outcome == :won and play.rival is some(rival) {
