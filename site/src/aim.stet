@@ -58,7 +58,10 @@ pub fn aim(from: RunState, steer: Steer, course: Course) -> Aim {
   }
 
   held = follow(from, steer, none, course)
-  if steer != :forward or landing_of(held.end, course) == :safe { return held.aim(from, course) }
+
+  // This doesn't go by the color. Letting go is a cure for overshooting, so a hop that merely gets
+  // nowhere isn't worth the search, and stays gray.
+  if steer != :forward or overshoot_of(held.end, course) is none { return held.aim(from, course) }
 
   for goal in next_goals(from, course) {
     let_go_after = held.sparks.find_where(
@@ -108,7 +111,7 @@ fn follow(from: RunState, steer: Steer, let_go_after: Int?, course: Course) -> T
 fn Trial.aim(self, from: RunState, course: Course) -> Aim {
   Aim {
     path: @sparks.map(spark => spark.position(course)),
-    landing: if gets_nowhere(from, @end, course) { :nowhere } else { landing_of(@end, course) },
+    landing: landing_for(gets_nowhere(from, @end, course), overshoot_of(@end, course)),
     let_go_after: @let_go_after,
   }
 }
@@ -132,17 +135,29 @@ fn next_goals(state: RunState, course: Course) -> List<Goal> {
   [next] + on_the_way.sorted_by(bracket => -bracket.x(course))
 }
 
+// This is the only place that decides a line's color.
+table landing_for(is_wasted: Bool, overshoot: Overshoot?) -> Landing {
+  true  | _                => :nowhere
+  false | some(:fall)      => :nowhere
+  false | some(:on_pink)   => :on_pink
+  false | some(:past_blue) => :too_far
+  false | none             => :safe
+}
+
 // A jump back onto the same bracket gets nowhere, just as a fall does. So does one onto an earlier
 // bracket, unless there's a blue letter to go back for. In the air, it's judged as at takeoff.
 fn gets_nowhere(from: RunState, to: RunState, course: Course) -> Bool {
   (some(before), :riding(after)) = (from.spark.last_ride(), to.spark) else return false
-  is_earlier = Goal.foothold(after.foothold).x(course) < Goal.foothold(before.foothold).x(course)
+  is_earlier = course.middle(after.foothold) < course.middle(before.foothold)
   before.foothold == after.foothold
     or (after.foothold is :bracket(_) and is_earlier and not from.has_skipped_blue(course))
 }
 
-fn landing_of(state: RunState, course: Course) -> Landing {
-  if state.spark is :fallen(_) { return :nowhere }
-  if state.spark.letter() is some(place) and course.pink[place] { return :on_pink }
-  if state.has_skipped_blue(course) { :too_far } else { :safe }
+// These are the ways in which holding the arrow for too long can end.
+type Overshoot = fall | on_pink | past_blue
+
+fn overshoot_of(end: RunState, course: Course) -> Overshoot? {
+  if end.spark is :fallen(_) { return :fall }
+  if end.spark.letter() is some(place) and course.pink[place] { return :on_pink }
+  if end.has_skipped_blue(course) { :past_blue } else { none }
 }

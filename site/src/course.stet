@@ -35,6 +35,14 @@ pub fn Course.rail(self, foothold: Foothold) -> read Rail {
   }
 }
 
+// Returns the x by which footholds are put in order, and jumps are aimed.
+pub fn Course.middle(self, foothold: Foothold) -> F64 {
+  match foothold {
+    :letter(place) => @sign.letters[place].middle
+    :bracket(place) => @brackets[place].bounds.center().x
+  }
+}
+
 // The spark arcs by itself to the next letter of the same word, if that's lit and blue.
 pub fn Course.can_arc(self, from: Int, neighbor: Int, lit: [Bool]) -> Bool {
   lit.get(neighbor) == true

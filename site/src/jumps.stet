@@ -20,8 +20,7 @@ pub fn Goal.is_met(self, spark: Spark) -> Bool {
 
 pub fn Goal.x(self, course: Course) -> F64 {
   match self {
-    :foothold(:letter(place)) => course.sign.letters[place].middle
-    :foothold(:bracket(place)) => course.brackets[place].bounds.center().x
+    :foothold(foothold) => course.middle(foothold)
     :star => course.star().x
   }
 }

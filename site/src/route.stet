@@ -50,7 +50,7 @@ fn Planner.reach(edit self, goal: Goal) -> Bool {
 // Adds a bracket and moves the spark to it. Each is further right than the last, so planning ends.
 fn Planner.add_bracket_toward(edit self, goal: Goal) -> Bool {
   :riding(ride) = @state.spark else return false
-  start = Goal.foothold(ride.foothold).x(@course)
+  start = @course.middle(ride.foothold)
   shortest_stride = if ride.foothold is :bracket(_) { bracket_length + 20.0 } else { 1.0 }
   gap = goal.x(@course) - start
   stride = gap / max(2.0, (gap / easy_jump).ceil())

@@ -63,7 +63,7 @@ pub fn RunState.is_over(self) -> Bool { @spark is :home | :fallen(_) }
 // Says whether the spark has gone past a blue letter that's still lit. In the air, that goes
 // by where it took off.
 pub fn RunState.has_skipped_blue(self, course: Course) -> Bool {
-  spark = if @spark is :flying(flight) { Spark.riding(flight.takeoff) } else { @spark }
+  spark = if @spark.last_ride() is some(ride) { Spark.riding(ride) } else { @spark }
   x = spark.position(course).x
   for place, letter in course.sign.letters {
     if not @lit[place] or course.pink[place] { continue }
