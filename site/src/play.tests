@@ -135,3 +135,22 @@ test "the crumb that six ticks leave of a tenth of a second doesn't move a rival
   for _ in 0..6 { unspent -= seconds_per_tick(false) }
   expect unspent > 0.0 and beats_in(unspent) == 0.0 and beats_in(0.025) == 1.5
 }
+
+test "README.md's first sign is won as it says, even a quarter of a second late" {
+  set_time_limit(120s)
+  lateness = each(0ms, 250ms)
+  tab = start_game("Mam", "a")
+  tab.key_down("right")
+  while tab.count(css("#spark")) == 1 {
+    advice = status(tab)
+    if advice.starts_with("Jump now") {
+      wait(lateness)
+      tab.press("space")
+      wait(50ms)
+    }
+
+    wait(20ms)
+  }
+
+  expect tab.is_visible("The sign says “a”") and status(tab).starts_with("You burned it out in")
+}
